@@ -1,0 +1,101 @@
+// What it takes for a path to be called closed. Only `close` can make an Orbit, and the page draws,
+// labels and lists nothing but Orbits.
+import ./flight { Flight, Launch, Point, fly }
+import ./motion { State }
+import ./scout { scout }
+import ./winding { winding }
+import ./worlds { World, Worlds, length }
+
+// A closed path comes back this near to where it began, and to the velocity that it had.
+pub const tolerance = 1e-6
+
+// A launch, and the time after which it's expected back.
+pub data Seed { launch: Launch, period: F64 }
+
+pub const longest_period = 160.0
+
+pub type Orbit {
+  pub readonly worlds: Worlds,
+  pub readonly seed: Seed,
+  pub readonly flight: Flight,
+  pub readonly ember_turns: Int,
+  pub readonly pearl_turns: Int,
+}
+  // The record is of this launch, flown past these worlds for the whole period.
+  claim @seed.period > 0.0 and identical(fly(@worlds, @seed.launch, @seed.period), some(@flight))
+  // The moon is back, in both position and velocity, to within a millionth.
+  claim length(@flight.finish.x - @seed.launch.x, @flight.finish.y) <= 0.000001
+  claim length(@flight.finish.vx, @flight.finish.vy - @seed.launch.speed) <= 0.000001
+  // No stride is long enough to reach either world from where it begins.
+  claim every i in 1..@flight.points.size {
+    every world: World {
+      is_clear(@worlds, world, @flight.points[i - 1], @flight.points[i])
+    }
+  }
+  // The labels are this path's own.
+  claim @ember_turns == winding(@flight.points, :ember)
+  claim @pearl_turns == winding(@flight.points, :pearl)
+
+// Flies the whole path, and gives none unless it keeps every rule.
+pub fn close(worlds: Worlds, seed: Seed) -> Orbit? {
+  claim if result is some(orbit) {
+    identical(orbit.worlds, worlds) and identical(orbit.seed, seed)
+  }
+
+  if not (0.0 < seed.period <= longest_period) { return none }
+  flight = try fly(worlds, seed.launch, seed.period)
+  if not (position_gap(seed.launch, flight.finish) <= tolerance) { return none }
+  if not (velocity_gap(seed.launch, flight.finish) <= tolerance) { return none }
+  if hits(worlds, :ember, flight.points) or hits(worlds, :pearl, flight.points) { return none }
+  if not goes_anywhere(seed.launch, flight.points) or repeats_itself(worlds, seed) { return none }
+  ember_turns = winding(flight.points, :ember)
+  pearl_turns = winding(flight.points, :pearl)
+  Orbit { worlds, seed, flight, ember_turns, pearl_turns }
+}
+
+fn position_gap(launch: Launch, finish: State) -> F64 { length(finish.x - launch.x, finish.y) }
+
+fn velocity_gap(launch: Launch, finish: State) -> F64 {
+  length(finish.vx, finish.vy - launch.speed)
+}
+
+pub fn Orbit.position_gap(self) -> F64 { position_gap(@seed.launch, @flight.finish) }
+pub fn Orbit.velocity_gap(self) -> F64 { velocity_gap(@seed.launch, @flight.finish) }
+
+// This allows for the whole length of the stride, so a hit can't hide between two points.
+fn is_clear(worlds: Worlds, world: World, from: Point, to: Point) -> Bool {
+  world.distance(from.x, from.y) > worlds.radius(world) + length(to.x - from.x, to.y - from.y)
+}
+
+fn hits(worlds: Worlds, world: World, points: [Point]) -> Bool {
+  claim result == any i in 1..points.size { not is_clear(worlds, world, points[i - 1], points[i]) }
+
+  for i in 1..points.size {
+    if not is_clear(worlds, world, points[i - 1], points[i]) { return true }
+  }
+
+  false
+}
+
+// A moon that has hardly moved is near its start too, but it hasn't come back from anywhere.
+fn goes_anywhere(launch: Launch, points: [Point]) -> Bool {
+  points.any(point => length(point.x - launch.x, point.y) > 0.01)
+}
+
+// A shorter path that's flown twice closes too, but its labels would be doubled. It gives itself
+// away by crossing the line at right angles well before half of the period is over.
+fn repeats_itself(worlds: Worlds, seed: Seed) -> Bool {
+  report = scout(worlds, seed.launch, 0.3 * seed.period, Int.max_value())
+  report.crossings.any(crossing => crossing.drift.abs() < 1e-4)
+}
+
+// The harm that the rule about strides is there to prevent: the moon never sets out on one from
+// inside a world, or from its surface.
+pub proof fn stays_outside(orbit: Orbit, index: Int, world: World) {
+  require 0 <= index < orbit.flight.points.size - 1
+
+  spec point = orbit.flight.points[index]
+  claim length(point.x - world.x, point.y) > orbit.worlds.radius(world)
+
+  prove is_clear(orbit.worlds, world, point, orbit.flight.points[index + 1])
+}
