@@ -26,7 +26,7 @@ pub fn is_inside_a_world(worlds: Worlds, state: State) -> Bool {
 
 // Flies for `duration`. This gives up if it notices that the moon is inside a world, where arcs get
 // ever shorter, but it may not notice a glancing hit.
-pub fn fly(worlds: Worlds, launch: Launch, duration: F64) -> Flight? {
+export fn fly(worlds: Worlds, launch: Launch, duration: F64) -> Flight? {
   var state = launch.state(), left = duration
   var points: List<Point> = [Point { x: state.x, y: state.y, time: 0.0 }]
   while left > 0.0 {

@@ -3,6 +3,7 @@
 // gravity.
 import math { tau }
 import ./motion { State }
+import ./orbit { Orbit }
 
 // `turns` and `nearest` are for Ember and then Pearl. A turn is measured in the turning view.
 pub data Outcome { finish: State, turns: [F64; 2], nearest: [F64; 2] }
@@ -70,4 +71,15 @@ pub fn fly_slowly(share: F64, start: State, duration: F64, pace: F64 = 0.001) ->
 
 pub fn are_near(a: State, b: State, within: F64) -> Bool {
   (a.x - b.x).hypot(a.y - b.y) <= within and (a.vx - b.vx).hypot(a.vy - b.vy) <= within
+}
+
+// Flies the orbit's launch afresh, and holds it to each rule of the brief.
+pub fn expect_true_to_its_label(orbit: Orbit) {
+  start = State { x: orbit.seed.launch.x, y: 0.0, vx: 0.0, vy: orbit.seed.launch.speed }
+  model = fly_slowly(orbit.worlds.share, start, orbit.seed.period, pace: 0.0005)
+  expect are_near(model.finish, start, 1e-6)
+  expect model.nearest[0] > orbit.worlds.ember_radius
+    and model.nearest[1] > orbit.worlds.pearl_radius
+  expect (model.turns[0] - F64(orbit.ember_turns)).abs() < 0.001
+  expect (model.turns[1] - F64(orbit.pearl_turns)).abs() < 0.001
 }

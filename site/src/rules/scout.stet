@@ -18,7 +18,7 @@ pub data Report { crossings: List<Crossing>, fate: Fate }
 const farthest = 2.9
 
 // Flies until the moon has crossed the line `most_crossings` times, or for about `duration`.
-pub fn scout(worlds: Worlds, launch: Launch, duration: F64, most_crossings: Int) -> Report {
+export fn scout(worlds: Worlds, launch: Launch, duration: F64, most_crossings: Int) -> Report {
   var state = launch.state(), time = 0.0, crossings = List<Crossing>()
   while time < duration and crossings.size < most_crossings {
     if is_inside_a_world(worlds, state) { return Report { crossings, fate: :hit } }

@@ -25,7 +25,7 @@ pub table Landmark | title: Str       | notch: Notch | share: F64 {
 // The radius of a world that had all the mass. Both worlds are equally dense.
 const full_radius = 0.07
 
-pub type Worlds { pub readonly share: F64, ember_radius: F64, pearl_radius: F64 }
+pub data Worlds { share: F64, ember_radius: F64, pearl_radius: F64 }
 
 // `share` is Pearl's part of the whole mass.
 pub fn Worlds.new(share: F64) -> Worlds {
