@@ -62,6 +62,10 @@ fn velocity_gap(launch: Launch, finish: State) -> F64 {
 pub fn Orbit.position_gap(self) -> F64 { position_gap(@seed.launch, @flight.finish) }
 pub fn Orbit.velocity_gap(self) -> F64 { velocity_gap(@seed.launch, @flight.finish) }
 
+pub fn Orbit.winds_like(self, other: Orbit) -> Bool {
+  @ember_turns == other.ember_turns and @pearl_turns == other.pearl_turns
+}
+
 // This allows for the whole length of the stride, so a hit can't hide between two points.
 fn is_clear(worlds: Worlds, world: World, from: Point, to: Point) -> Bool {
   world.distance(from.x, from.y) > worlds.radius(world) + length(to.x - from.x, to.y - from.y)
