@@ -62,6 +62,16 @@ fn velocity_gap(launch: Launch, finish: State) -> F64 {
 pub fn Orbit.position_gap(self) -> F64 { position_gap(@seed.launch, @flight.finish) }
 pub fn Orbit.velocity_gap(self) -> F64 { velocity_gap(@seed.launch, @flight.finish) }
 
+// Where the moon is at any time, as it goes round and round.
+pub fn Orbit.place_at(self, time: F64) -> Point {
+  points = @flight.points[..]
+  within = time.floor_mod(@seed.period)
+  after = points.partition_point(point => point.time <= within).clamp(1, points.size - 1)
+  (from, to) = (points[after - 1], points[after])
+  part = ((within - from.time) / (to.time - from.time)).min_ignoring_nan(1.0)
+  Point { x: from.x + (to.x - from.x) * part, y: from.y + (to.y - from.y) * part, time }
+}
+
 pub fn Orbit.winds_like(self, other: Orbit) -> Bool {
   @ember_turns == other.ember_turns and @pearl_turns == other.pearl_turns
 }

@@ -70,3 +70,11 @@ test "a flight of no time, or of nonsense, isn't closed" {
     expect close(lone, Seed { ..seed, launch: Launch { x: 0.5, speed: odd } }) is none
   }
 }
+
+test "the moon is a quarter of the way round a circle after a quarter of any lap" {
+  orbit = close(lone, circle(0.25)) else panic("a circle closes")
+  for lap in [-1.0, 0.0, 3.0] {
+    place = orbit.place_at((lap + 0.25) * orbit.seed.period)
+    expect length(place.x, place.y + 0.25) < 1e-4
+  }
+}

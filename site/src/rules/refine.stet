@@ -11,6 +11,11 @@ pub fn nudged(launch: Launch, nudge: Nudge, amount: F64) -> Launch {
   Launch { x: launch.x + nudge.x * amount, speed: launch.speed + nudge.speed * amount }
 }
 
+// How much of this nudge leads from one launch to the other.
+pub fn Nudge.amount(self, from: Launch, to: Launch) -> F64 {
+  ((to.x - from.x) * @x + (to.speed - from.speed) * @speed) / (@x * @x + @speed * @speed)
+}
+
 const small_enough_drift = 1e-11
 const most_tries = 9
 const tiny_nudge = 1e-7
@@ -32,15 +37,26 @@ pub fn refine(worlds: Worlds, guess: Seed, nudge: Nudge, reach: F64) -> Seed? {
   none
 }
 
-// The nudge, of length 1, that changes the drift fastest. Refining along it changes a launch least.
-pub fn steepest(worlds: Worlds, seed: Seed) -> Nudge? {
-  here = try halfway(worlds, seed)
-  x = try drift_after(worlds, seed, Nudge { x: 1.0, speed: 0.0 })
-  speed = try drift_after(worlds, seed, Nudge { x: 0.0, speed: 1.0 })
-  size = length(x - here.drift, speed - here.drift)
+// Refining along `steepest` changes a launch least. `level` leaves the drift alone, and so leads to
+// other closed paths of the same family.
+pub data Directions { steepest: Nudge, level: Nudge }
+
+pub fn directions(worlds: Worlds, seed: Seed) -> Directions? {
+  unit = room(seed.launch)
+  here = (try halfway(worlds, seed)).drift
+  across = (try drift_after(worlds, seed, Nudge { x: unit, speed: 0.0 })) - here
+  faster = (try drift_after(worlds, seed, Nudge { x: 0.0, speed: 1.0 })) - here
+  size = length(across, faster)
   if not (size > 0.0) { return none }
-  Nudge { x: (x - here.drift) / size, speed: (speed - here.drift) / size }
+  Directions {
+    steepest: Nudge { x: unit * across / size, speed: faster / size },
+    level: Nudge { x: unit * faster / size, speed: -across / size },
+  }
 }
+
+// A change of place is measured against the distance to the nearer world. Otherwise a small path
+// round Pearl would be pulled into it, rather than slow down, as Pearl gets lighter.
+fn room(launch: Launch) -> F64 { min(launch.x.abs(), (launch.x - 1.0).abs()) }
 
 fn drift_after(worlds: Worlds, seed: Seed, nudge: Nudge) -> F64? {
   halfway(worlds, Seed { ..seed, launch: nudged(seed.launch, nudge, tiny_nudge) })?.drift

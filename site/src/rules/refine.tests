@@ -17,8 +17,10 @@ test "it gives up rather than go beyond its reach" {
 
 test "the steepest nudge closes a path with a smaller change" {
   worlds = Worlds(0.0)
-  nudge = steepest(worlds, rough) else panic("the moon crosses the line")
+  nudge = directions(worlds, rough)?.steepest else panic("the moon crosses the line")
   seed = refine(worlds, rough, nudge, 0.1) else panic("a circle is within reach")
   expect close(worlds, seed) is not none
-  expect length(seed.launch.x + 0.25, seed.launch.speed + 1.7) < 0.02
+
+  // Changing only the speed takes 0.05. The place is measured against the distance to Ember.
+  expect length((seed.launch.x + 0.25) / 0.25, seed.launch.speed + 1.7) < 0.04
 }
