@@ -1,0 +1,104 @@
+// What someone has chosen for her print. This is all that's saved. It holds launches and not paths,
+// so whatever is read back is flown and checked again before it's drawn.
+import json { Json }
+import ./flight { Launch }
+import ./orbit { Seed }
+import ./ribbon { ThreadCount }
+import ./worlds { Notch }
+
+pub table Ink | title: Str | color: Literal {
+  gold        | "Gold"     | "#ffb347"
+  sky         | "Sky"      | "#4db5ff"
+  rose        | "Rose"     | "#ff5c93"
+  violet      | "Violet"   | "#9a7bff"
+  mint        | "Mint"     | "#46e0b4"
+  coral       | "Coral"    | "#ff7550"
+  lime        | "Lime"     | "#bfe35a"
+  frost       | "Frost"    | "#d5e2ff"
+}
+
+// A path as it was found: the notch of the dial, and the launch that closed there.
+pub data Origin { notch: Notch, seed: Seed }
+
+pub fn Origin.key(self) -> Text {
+  "{@notch} {@seed.launch.x} {@seed.launch.speed} {@seed.period}"
+}
+
+pub data Layer { origin: Origin, name: Text, ink: Ink, threads: ThreadCount }
+
+pub const most_layers = 8
+const usual_threads = 7
+
+pub type Design { pub title: Text, pub notch: Notch, pub readonly layers: List<Layer> }
+  claim @layers.size <= most_layers
+  // No path is layered twice.
+  // allow(slow-guard): There are at most eight layers.
+  claim every later in 0..@layers.size {
+    every earlier in 0..later { @layers[earlier].origin != @layers[later].origin }
+  }
+
+Design is Json
+
+pub fn Design.blank(notch: Notch) -> Design {
+  Design { title: "Lace around two worlds", notch, layers: [] }
+}
+
+pub fn Design.layer(self, origin: Origin) -> read Layer? {
+  @layers.first_where(it => it.origin == origin)
+}
+
+// A layer for this path, in an ink that isn't in use if there's one left.
+pub fn Design.new_layer(self, origin: Origin, name: Str) -> Layer {
+  ink = Ink.all.first_where(ink => not @layers.any(it => it.ink == ink)) else Ink.frost
+  Layer { origin, name, ink, threads: usual_threads }
+}
+
+// Returns false if the print is full, or has this path already.
+pub fn Design.add(edit self, layer: Layer) -> Bool {
+  claim result
+    == old (@layers.size < most_layers and not @layers.any(it => it.origin == layer.origin))
+  claim identical(@layers, if result { old @layers + [layer] } else { old @layers })
+
+  if @layers.size == most_layers or @layers.any(it => it.origin == layer.origin) { return false }
+  @layers.push(layer)
+  true
+}
+
+pub fn Design.remove(edit self, origin: Origin) {
+  if @layers.find_where(it => it.origin == origin) is some(at) { _ = @layers.remove(at) }
+}
+
+pub fn Design.restyle(edit self, origin: Origin, ink: Ink, threads: ThreadCount) {
+  at = @layers.find_where(it => it.origin == origin) else return
+  @layers[at].ink = ink
+  @layers[at].threads = threads
+}
+
+// The print that a first visit begins with.
+pub fn Design.starter() -> Design {
+  var design = Design.blank(100)
+  for layer in starter_layers { _ = design.add(layer) }
+  design
+}
+
+const starter_layers: List<Layer> = [
+  starter_layer("7 petals", :gold, 7, -0.575, -0.4980795053657954, 12.617171776682513),
+  starter_layer("Wreath", :sky, 13, 0.8565410931603475, 0.6389187659141198, 11.315549055639083),
+  starter_layer("3 petals", :rose, 9, 1.1434589068396526, -0.6871752659168784, 11.95071663142925),
+]
+
+fn starter_layer(
+  name: Str,
+  ink: Ink,
+  threads: ThreadCount,
+  x: F64,
+  speed: F64,
+  period: F64,
+) -> Layer {
+  Layer {
+    origin: Origin { notch: 100, seed: Seed { launch: Launch { x, speed }, period } },
+    name,
+    ink,
+    threads,
+  }
+}

@@ -1,0 +1,33 @@
+import json
+import ./orbit { close }
+import ./samples { Sample }
+import ./worlds { Worlds }
+
+fn origin(notch: Notch) -> Origin { Origin { notch, seed: Sample.bean.seed() } }
+
+test "each new layer gets an ink of its own, until the print is full" {
+  var design = Design.blank(100)
+  for notch in 0..8 { expect design.add(design.new_layer(origin(notch), "Bean")) }
+  expect design.layers.map(it => it.ink) == Ink.all
+  expect not design.add(design.new_layer(origin(8), "Bean"))
+
+  design.remove(origin(2))
+  expect design.layers.map(it => it.origin.notch) == [0, 1, 3, 4, 5, 6, 7]
+  expect design.new_layer(origin(8), "Bean").ink == :rose
+}
+
+test "restyling changes just the one layer" {
+  var design = Design.starter()
+  before = copy design.layers
+  design.restyle(before[1].origin, :mint, 2)
+  design.restyle(origin(5), :lime, 1)
+  expect design.layers == [before[0], Layer { ..before[1], ink: :mint, threads: 2 }, before[2]]
+}
+
+test "the starter's paths still close after they've been saved and read back" {
+  design = json.decode<Design>(json.encode(Design.starter()))
+  expect design == Design.starter() and design.layers.size == starter_layers.size
+  for layer in design.layers {
+    expect close(Worlds.at(design.notch), layer.origin.seed) is not none
+  }
+}

@@ -1,0 +1,43 @@
+// The paths of a print, all woven for one setting of the dial.
+import ./design { Origin }
+import ./orbit { Seed }
+import ./ribbon { Ribbon, ThreadCount, weave }
+import ./shape { Bounds, Look }
+import ./worlds { Notch, Worlds }
+
+// A layer to weave, with its launch for the notch in question.
+pub data Order { origin: Origin, seed: Seed, threads: ThreadCount }
+
+// `look` is the middle thread's, and `bounds` holds them all.
+pub data Strand { order: Order, ribbon: Ribbon, look: Look, bounds: Bounds }
+
+pub type Lace { pub readonly notch: Notch, pub readonly strands: List<Frozen<Strand>> = [] }
+  // While the dial turns, paths for one pair of masses are never shown with another's worlds.
+  claim every strand in @strands { strand.ribbon.middle.worlds == Worlds.at(@notch) }
+
+pub fn Lace.new(notch: Notch) -> Lace { Lace { notch } }
+
+// This is the slow part. It gives none if the order's launch doesn't close at this notch.
+pub fn Strand.weave(notch: Notch, order: Order) -> Strand? {
+  ribbon = try weave(Worlds.at(notch), order.seed, order.threads)
+  look = Look.of(ribbon.middle)
+  var bounds = look.bounds
+  for thread in ribbon.sides { bounds = bounds.join(Bounds.of(thread.flight.points)) }
+  Strand { order, ribbon, look, bounds }
+}
+
+pub fn Lace.add(edit self, strand: Frozen<Strand>) {
+  if strand.ribbon.middle.worlds == Worlds.at(@notch) { @strands.push(strand) }
+}
+
+pub fn Lace.strand(self, origin: Origin) -> Frozen<Strand>? {
+  @strands.first_where(it => it.order.origin == origin)
+}
+
+// What a picture has to take in: both worlds and every thread.
+pub fn Lace.bounds(self) -> Bounds {
+  if @strands.is_empty() { return Bounds { left: -1.3, right: 1.7, top: 1.5 } }
+  var bounds = Bounds { left: -0.1, right: 1.1, top: 0.1 }
+  for strand in @strands { bounds = bounds.join(strand.bounds) }
+  bounds
+}

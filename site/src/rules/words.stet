@@ -1,0 +1,43 @@
+// How the page words its figures.
+import ./orbit { Orbit }
+import ./worlds { Landmark, Notch, World, Worlds }
+
+// How often a path winds round each world, as in "Ember 3↺ · Pearl 0".
+pub fn label(orbit: Orbit) -> Text {
+  "Ember {turns(orbit.ember_turns)} · Pearl {turns(orbit.pearl_turns)}"
+}
+
+pub fn turns(count: Int) -> Text {
+  if count == 0 { "0" } else if count > 0 { "{count}↺" } else { "{-count}↻" }
+}
+
+// The same, for a screen reader.
+pub fn spoken_label(orbit: Orbit) -> Text {
+  "{spoken_turns(orbit.ember_turns)} round Ember, {spoken_turns(orbit.pearl_turns)} round Pearl"
+}
+
+fn spoken_turns(count: Int) -> Text {
+  way = if count == 0 { "" } else if count > 0 { " counterclockwise" } else { " clockwise" }
+  count.abs().with_noun("turn", "turns") + way
+}
+
+// A world's part of the whole mass, with enough places to tell each notch from the next.
+pub fn percent(notch: Notch, world: World) -> Text {
+  worlds = Worlds.at(notch)
+  places = if worlds.share < 0.01 { 3 } else if worlds.share < 0.1 { 2 } else { 1 }
+  pearl = (100.0 * worlds.share).round_to(places)
+  "{(if world == :pearl { pearl } else { 100.0 - pearl }).to_fixed(places)}%"
+}
+
+// How Ember's mass compares with Pearl's, as in "81.3 : 1".
+pub fn ratio(notch: Notch) -> Text {
+  worlds = Worlds.at(notch)
+  times = worlds.mass(:ember) / worlds.mass(:pearl)
+  "{times.to_fixed(if times >= 100.0 { 0 } else if times >= 10.0 { 1 } else { 2 })} : 1"
+}
+
+pub fn masses(notch: Notch) -> Text {
+  shares = "Ember {percent(notch, :ember)} · Pearl {percent(notch, :pearl)}"
+  landmark = Landmark.all.first_where(it => it.notch == notch) else return shares
+  "{shares} · like {landmark.title}"
+}

@@ -1,0 +1,19 @@
+import ./samples { Sample }
+
+expect label(Sample.four_petals.orbit()) == "Ember 3↺ · Pearl 0"
+expect label(Sample.wreath.orbit()) == "Ember 1↻ · Pearl 2↻"
+
+expect spoken_label(Sample.eight.orbit())
+  == "1 turn counterclockwise round Ember, 1 turn clockwise round Pearl"
+
+expect spoken_label(Sample.horseshoe.orbit()) == "0 turns round Ember, 0 turns round Pearl"
+
+expect [0, 100, 200, 300].map(notch => ratio(notch))
+  == ["1047 : 1", "81.3 : 1", "8.22 : 1", "1.00 : 1"]
+
+expect masses(0) == "Ember 99.905% · Pearl 0.095% · like Sun & Jupiter"
+expect masses(250) == "Ember 76.7% · Pearl 23.3%"
+
+test "each notch reads differently from the one before" {
+  for notch in 1..=300 { expect percent(notch, :pearl) != percent(notch - 1, :pearl) }
+}
