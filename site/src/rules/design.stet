@@ -37,7 +37,7 @@ pub type Design { pub title: Text, pub notch: Notch, pub readonly layers: List<L
     every earlier in 0..later { @layers[earlier].origin != @layers[later].origin }
   }
 
-Design is Json
+pub Design is Json
 
 pub fn Design.blank(notch: Notch) -> Design {
   Design { title: "Lace around two worlds", notch, layers: [] }
@@ -82,9 +82,10 @@ pub fn Design.starter() -> Design {
 }
 
 const starter_layers: List<Layer> = [
-  starter_layer("7 petals", :gold, 7, -0.575, -0.4980795053657954, 12.617171776682513),
-  starter_layer("Wreath", :sky, 13, 0.8565410931603475, 0.6389187659141198, 11.315549055639083),
-  starter_layer("3 petals", :rose, 9, 1.1434589068396526, -0.6871752659168784, 11.95071663142925),
+  starter_layer("4 petals", :gold, 9, -0.575, -0.3979363090646965, 6.33930380638487),
+  starter_layer("4 petals", :violet, 11, -1.45, 1.0137586881952312, 18.66026776743101),
+  starter_layer("Bean", :sky, 13, 0.55, 1.091214385686648, 5.872700118801458),
+  starter_layer("Bean", :rose, 9, -0.575, -0.9885470954338244, 6.22513595411155),
 ]
 
 fn starter_layer(

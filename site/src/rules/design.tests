@@ -21,7 +21,8 @@ test "restyling changes just the one layer" {
   before = copy design.layers
   design.restyle(before[1].origin, :mint, 2)
   design.restyle(origin(5), :lime, 1)
-  expect design.layers == [before[0], Layer { ..before[1], ink: :mint, threads: 2 }, before[2]]
+  restyled = Layer { ..before[1], ink: :mint, threads: 2 }
+  expect design.layers == [before[0], restyled, before[2], before[3]]
 }
 
 test "the starter's paths still close after they've been saved and read back" {

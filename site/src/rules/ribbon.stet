@@ -18,8 +18,9 @@ pub type Ribbon { pub readonly middle: Orbit, pub readonly sides: List<Orbit> }
 
 pub fn Ribbon.thread_count(self) -> Int { 1 + @sides.size }
 
-// The gap between two threads where it's widest, as a part of the path's size.
-const spacing = 0.014
+// The gap between two threads, for a path of size 1. It grows more slowly than the path does, so
+// that small and large ones look well together.
+const spacing = 0.015
 
 // This adds threads on each side in turn. There are fewer than `count` if the family runs out.
 pub fn weave(worlds: Worlds, seed: Seed, count: ThreadCount) -> Ribbon? {
@@ -29,7 +30,7 @@ pub fn weave(worlds: Worlds, seed: Seed, count: ThreadCount) -> Ribbon? {
   }
 
   middle = try close(worlds, seed)
-  gap = spacing * Bounds.of(middle.flight.points).size()
+  gap = spacing * Bounds.of(middle.flight.points).size().sqrt()
   var sides = List<Orbit>()
   var edges = Deque<Edge>()
   for stride in [first_stride, -first_stride] { edges.push_back(Edge { orbit: middle, stride }) }
@@ -54,22 +55,23 @@ data Edge { orbit: Orbit, stride: F64 }
 const first_stride = 0.002
 
 // A small change of launch can move a touchy path a long way, so the stride is adjusted until the
-// next thread is about `gap` away.
+// next thread is about `gap` away. Failing that, a nearer one will do.
 fn Edge.next(self, gap: F64) -> Edge? {
   ways = try directions(@orbit.worlds, @orbit.seed)
-  var stride = @stride
-  for _ in 0..5 {
+  var stride = @stride, second_best: Edge? = none
+  for _ in 0..6 {
     orbit = neighbor(@orbit, ways, stride) else {
       stride /= 4.0
       continue
     }
 
     ratio = gap / separation(@orbit, orbit)
+    if 0.85 < ratio < 1.15 { return Edge { orbit, stride: stride * ratio } }
+    if 1.0 < ratio < 8.0 { second_best = Edge { orbit, stride } }
     stride *= ratio.clamp(0.1, 20.0)
-    if 0.85 < ratio < 1.15 { return Edge { orbit, stride } }
   }
 
-  none
+  second_best
 }
 
 fn neighbor(orbit: Orbit, ways: Directions, stride: F64) -> Orbit? {
@@ -77,14 +79,23 @@ fn neighbor(orbit: Orbit, ways: Directions, stride: F64) -> Orbit? {
   close(orbit.worlds, try refine(orbit.worlds, guess, ways.steepest, stride.abs()))
 }
 
-// The farthest that two moons get from each other, at the same parts of their laps.
+// How far apart two threads look. That's mostly the typical distance from one across to the other.
+// A moon that runs ahead along the same line hardly shows, but it's still kept within limits.
 fn separation(a: Orbit, b: Orbit) -> F64 {
-  var widest = 0.0
-  for i in 0..=100 {
-    part = F64(i) / 200.0
-    (one, other) = (a.place_at(part * a.seed.period), b.place_at(part * b.seed.period))
-    widest = max(widest, length(one.x - other.x, one.y - other.y))
+  var across_squared = 0.0, widest = 0.0
+  for i in 0..samples {
+    // The second half of a lap only mirrors the first.
+    part = 0.5 * F64(i) / F64(samples)
+    here = a.place_at(part * a.seed.period)
+    ahead = a.place_at(part * a.seed.period + 0.001)
+    other = b.place_at(part * b.seed.period)
+    (dx, dy) = (other.x - here.x, other.y - here.y)
+    (along_x, along_y) = (ahead.x - here.x, ahead.y - here.y)
+    across_squared += ((along_x * dy - along_y * dx) / length(along_x, along_y)).powi(2)
+    widest = max(widest, length(dx, dy))
   }
 
-  widest
+  max((across_squared / F64(samples)).sqrt(), 0.15 * widest)
 }
+
+const samples = 100

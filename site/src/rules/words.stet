@@ -24,7 +24,7 @@ fn spoken_turns(count: Int) -> Text {
 // A world's part of the whole mass, with enough places to tell each notch from the next.
 pub fn percent(notch: Notch, world: World) -> Text {
   worlds = Worlds.at(notch)
-  places = if worlds.share < 0.01 { 3 } else if worlds.share < 0.1 { 2 } else { 1 }
+  places = if worlds.share < 0.02 { 3 } else if worlds.share < 0.1 { 2 } else { 1 }
   pearl = (100.0 * worlds.share).round_to(places)
   "{(if world == :pearl { pearl } else { 100.0 - pearl }).to_fixed(places)}%"
 }

@@ -1,0 +1,154 @@
+// Paints the print. The one on the screen and the one that's downloaded differ only in size.
+import browser
+import math { tau }
+import random
+import ./brush { Pen, fill_circle, fill_glow, prepare, trace_orbit, world_color }
+import ./camera { Camera }
+import ../rules/design { Design }
+import ../rules/lace { Lace, Strand }
+import ../rules/words
+import ../rules/worlds { World, Worlds }
+
+// The print is laid out in these units. The lace fills the square at its top.
+pub const width = 1000.0
+pub const height = 1250.0
+
+const serif = `"Iowan Old Style", "Palatino Linotype", Palatino, Georgia, "Liberation Serif", serif`
+const sans = `system-ui, "Liberation Sans", sans-serif`
+
+pub fn camera_for(lace: Lace) -> Camera { Camera.fit(lace.bounds(), 500.0, 510.0, 860.0) }
+
+// A strand, with the color that its layer has now.
+pub data Inked { strand: Frozen<Strand>, color: Text }
+
+// A strand whose layer has just been removed is left out.
+pub fn inked(design: Design, lace: Lace) -> List<Inked> {
+  design.layers.filter_map(layer => Inked {
+    strand: try lace.strand(layer.origin),
+    color: layer.ink.color,
+  })
+}
+
+pub fn paint(canvas: HTMLCanvasElement, pixels_wide: F64, design: Design, lace: Lace) {
+  pen = prepare(canvas, pixels_wide, pixels_wide * height / width, width) else return
+  camera = camera_for(lace)
+  strands = inked(design, lace)
+  pen.fill_rect(0, 0, width, height + 1.0)
+
+  // From here on, light adds up, so the order of the layers makes no difference.
+  pen.global_composite_operation = :lighter
+  for it in strands { paint_strand(pen, camera, it, width / pixels_wide) }
+  add_bloom(pen)
+  paint_sky(pen, camera, Worlds.at(lace.notch))
+  for world in World.all { paint_world(pen, camera, Worlds.at(lace.notch), world) }
+
+  pen.global_composite_operation = :source_over
+  paint_caption(pen, design.title, words.masses(lace.notch))
+  paint_legend(pen, strands)
+}
+
+fn paint_strand(pen: Pen, camera: Camera, it: Inked, pixel: F64) {
+  ribbon = it.strand.ribbon
+  pen.stroke_style = it.color
+  pen.line_width = max(0.8, 0.7 * pixel)
+  for i, thread in ribbon.sides {
+    // The threads fade toward the ribbon's edges.
+    pen.global_alpha = 0.62 - 0.4 * F64(i / 2 * 2) / F64(ribbon.sides.size)
+    trace_orbit(pen, camera, thread)
+    pen.stroke()
+  }
+
+  pen.global_alpha = 0.95
+  pen.line_width = max(1.6, pixel)
+  trace_orbit(pen, camera, ribbon.middle)
+  pen.stroke()
+  pen.global_alpha = 1.0
+}
+
+// Lays small, blurred copies of the picture over it. A browser that has no canvas filters still
+// gets a blur from the shrinking.
+fn add_bloom(pen: Pen) {
+  for (across, strength) in [(320.0, 0.4), (64.0, 0.45)] {
+    small = OffscreenCanvas(across, across * height / width)
+    blurrer = small.get_context("2d") else return
+    blurrer.filter = "blur(2px)"
+    blurrer.image_smoothing_quality = :high
+    blurrer.draw_image(pen.canvas, 0, 0, small.width, small.height)
+    pen.global_alpha = strength
+    pen.draw_image(small, 0, 0, width, height)
+  }
+
+  pen.global_alpha = 1.0
+}
+
+// The viewpoint turns about the center of mass, so the stars leave short trails round it.
+fn paint_sky(pen: Pen, camera: Camera, worlds: Worlds) {
+  night = pen.create_radial_gradient(500, 510, 0, 500, 510, 850)
+  night.add_color_stop(0, "#0b0f26")
+  night.add_color_stop(1, "#04050e")
+  pen.fill_style = night
+  pen.fill_rect(0, 0, width, height + 1.0)
+
+  var stars = random.new(7)
+  for _ in 0..260 {
+    (radius, angle, light) = (760.0 * stars.float().sqrt(), tau * stars.float(), stars.float())
+    if camera.y(0.0) + radius * angle.sin() > 980.0 { continue }
+    pen.stroke_style = "rgb(190 205 255 / {0.05 + 0.3 * light.powi(4)})"
+    pen.line_width = 0.7 + 0.6 * light
+    pen.begin_path()
+    pen.arc(camera.x(worlds.share), camera.y(0.0), radius, angle, angle + 0.012)
+    pen.stroke()
+  }
+}
+
+// A world's disk is as large as the one that a path mustn't hit.
+fn paint_world(pen: Pen, camera: Camera, worlds: Worlds, world: World) {
+  (x, y, radius) = (camera.x(world.x), camera.y(0.0), camera.scale * worlds.radius(world))
+  fill_glow(pen, x, y, 2.6 * radius + 10.0, world_color(world))
+  face = pen.create_radial_gradient(x - 0.3 * radius, y - 0.3 * radius, 0, x, y, radius)
+  face.add_color_stop(0, "#fff6e8")
+  face.add_color_stop(1, world_color(world))
+  pen.save()
+  pen.global_composite_operation = :source_over
+  pen.fill_style = face
+  fill_circle(pen, x, y, radius)
+  pen.restore()
+}
+
+fn paint_caption(pen: Pen, title: Str, masses: Str) {
+  pen.text_align = :center
+  pen.fill_style = "#f3ecdd"
+  pen.font = "italic 46px {serif}"
+  pen.fill_text(title, 500, 1030, max_width: 860)
+  pen.fill_style = "#aab2d5"
+  pen.font = "19px {sans}"
+  pen.fill_text(masses, 500, 1068)
+  pen.fill_style = "#7f88ad"
+  pen.font = "15px {sans}"
+  pen.fill_text(
+    "Every thread returns to within one millionth, in both position and velocity.",
+    500,
+    1222,
+  )
+}
+
+// Up to four lines go in one column, and more go in two.
+fn paint_legend(pen: Pen, strands: [Inked]) {
+  rows = if strands.size <= 4 { strands.size } else { strands.size.ceil_div(2) }
+  pen.font = "17px {sans}"
+  pen.text_align = :left
+  pen.line_width = 2.5
+  for i, it in strands {
+    x = if strands.size <= 4 { 345.0 } else { 140.0 + 400.0 * F64(i / rows) }
+    y = 1153.0 + 25.0 * (F64(i % rows) - F64(rows - 1) / 2.0)
+    pen.stroke_style = it.color
+    pen.begin_path()
+    pen.move_to(x, y - 6.0)
+    pen.line_to(x + 22.0, y - 6.0)
+    pen.stroke()
+    pen.fill_style = "#dfe3f5"
+    pen.fill_text(it.strand.look.name(), x + 36.0, y)
+    pen.fill_style = "#aab2d5"
+    pen.fill_text(words.label(it.strand.ribbon.middle), x + 146.0, y)
+  }
+}

@@ -1,0 +1,65 @@
+// The print that's being made: its design, and the lace that's woven from that.
+import storage
+import worker
+import ../rules/design { Design, Layer }
+import ../rules/lace { Lace, Order, Strand }
+import ../rules/worlds { Notch }
+
+live saved = storage.slot("design", Design.starter())
+
+pub live design = @saved.value
+pub live notch = @design.notch
+
+// This lags a little behind the design, while a worker weaves the next.
+pub var lace = Lace(@notch)
+
+// This goes up with each new lace, so that a painter needn't compare every point of two.
+pub var lace_version = 0
+
+// The page does all its flying in workers, so it can do little without them.
+pub var has_lost_workers = false
+
+pub fn lose_workers() { @has_lost_workers = true }
+
+data Pattern { notch: Notch, orders: List<Order> }
+
+live pattern = Pattern {
+  notch: @notch,
+  orders: @design.layers.filter_map(layer => order_for(layer)),
+}
+
+var woven: Pattern? = none
+
+// A layer has no order where its path can't be followed.
+fn order_for(layer: Layer) -> Order? {
+  if layer.origin.notch != @notch { return none }
+  Order { origin: layer.origin, seed: layer.origin.seed, threads: layer.threads }
+}
+
+// A weaving is always finished before the next begins, so the print keeps moving while the dial
+// does.
+task keep_weaving {
+  loop {
+    await until @woven != @pattern
+    wanted = copy @pattern
+    strands = await all_of(wanted.orders, order => await strand_for(wanted.notch, order))
+    var next = Lace(wanted.notch)
+    for strand in strands { next.add(strand else continue) }
+    @lace = next
+    @lace_version += 1
+    @woven = wanted
+  }
+}
+
+fn strand_for(at: Notch, order: Order) -> Frozen<Strand>? {
+  if @lace.notch == at and @lace.strand(order.origin) is some(strand) and strand.order == order {
+    return strand
+  }
+
+  answer = await worker.run(() => Strand.weave(at, order)) else {
+    lose_workers()
+    return none
+  }
+
+  Frozen.of(try answer)
+}
