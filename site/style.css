@@ -43,3 +43,18 @@ h2 { margin: 0; font-size: 1.2rem; font-weight: 400; color: var(--cream); }
   justify-content: center;
   padding: 1rem 0.5rem;
 }
+
+.controls {
+  grid-area: controls;
+  display: flex;
+  flex-direction: column;
+  gap: 1.1rem;
+  padding: 1rem 1.25rem;
+  overflow-y: auto;
+}
+
+section { display: flex; flex-direction: column; gap: 0.5rem; }
+section > header { display: flex; align-items: center; justify-content: space-between; gap: 0.5rem; }
+section > p { margin: 0; }
+
+button[aria-pressed="true"] { color: var(--cream); box-shadow: inset 0 0 0 1px #f0b35a; }

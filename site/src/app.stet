@@ -1,5 +1,6 @@
 import site
 import ./state/studio
+import ./views/dial { Masses }
 import ./views/print { Print }
 
 // Nearly all of the page's time goes on flying moons, which is about twenty times as fast in Wasm.
@@ -18,6 +19,7 @@ view Page() {
         </p>
       }
     </header>
+    <div class="controls"><Masses/></div>
     <div class="stage"><Print/></div>
   </main>
 }

@@ -1,8 +1,9 @@
 // The print that's being made: its design, and the lace that's woven from that.
 import storage
 import worker
-import ../rules/design { Design, Layer }
+import ../rules/design { Design, Layer, Origin }
 import ../rules/lace { Lace, Order, Strand }
+import ../rules/track { Track, follow }
 import ../rules/worlds { Notch }
 
 live saved = storage.slot("design", Design.starter())
@@ -21,6 +22,30 @@ pub var has_lost_workers = false
 
 pub fn lose_workers() { @has_lost_workers = true }
 
+pub fn set_notch(to: Notch) {
+  if to != @notch { @saved.change(it => it.notch = to) }
+}
+
+// Each layer's track, by the key of its origin. It's none for a saved launch that doesn't close.
+var tracks = Map<Text, Track?>()
+
+pub fn is_followed(origin: Origin) -> Bool { @tracks.has(origin.key()) }
+pub fn track_of(origin: Origin) -> Track? { try @tracks.get(origin.key()) }
+
+live unfollowed = @design.layers.map(layer => layer.origin).filter(origin => not is_followed(origin))
+
+task keep_following {
+  loop {
+    await until not @unfollowed.is_empty() and not @has_lost_workers
+    _ = await all_of(copy @unfollowed, origin => await follow_layer(origin))
+  }
+}
+
+fn follow_layer(origin: Origin) {
+  found = await worker.run(() => follow(origin.notch, origin.seed)) else return lose_workers()
+  @tracks[origin.key()] = found
+}
+
 data Pattern { notch: Notch, orders: List<Order> }
 
 live pattern = Pattern {
@@ -30,17 +55,20 @@ live pattern = Pattern {
 
 var woven: Pattern? = none
 
+pub live is_up_to_date = @woven == @pattern
+
 // A layer has no order where its path can't be followed.
 fn order_for(layer: Layer) -> Order? {
-  if layer.origin.notch != @notch { return none }
-  Order { origin: layer.origin, seed: layer.origin.seed, threads: layer.threads }
+  origin = layer.origin
+  seed = if origin.notch == @notch { origin.seed } else { try (try track_of(origin)).at(@notch) }
+  Order { origin, seed, threads: layer.threads }
 }
 
 // A weaving is always finished before the next begins, so the print keeps moving while the dial
 // does.
 task keep_weaving {
   loop {
-    await until @woven != @pattern
+    await until not @is_up_to_date
     wanted = copy @pattern
     strands = await all_of(wanted.orders, order => await strand_for(wanted.notch, order))
     var next = Lace(wanted.notch)

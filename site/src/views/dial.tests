@@ -1,0 +1,76 @@
+import test_tabs { BrowserTab, css, open_tab, wait }
+
+with test_tabs
+
+const dial = "Mass dial"
+
+fn readout(tab: BrowserTab) -> List<Text> { tab.texts(css("[role=slider] text")) }
+fn notch(tab: BrowserTab) -> Text { tab.attribute(dial, "aria-valuenow") else "" }
+
+test "a landmark sets the masses, and the print follows it there and back" {
+  tab = open_tab("/")
+  wait(100ms)
+  at_first = tab.name_of(css("#print"))
+  tab.click("Pluto & Charon")
+  wait(100ms)
+  expect readout(tab) == ["8.22 : 1", "Ember 89.1%", "Pearl 10.9%"]
+
+  // The violet flower, with its 11 threads, can't be followed this far.
+  expect tab.name_of(css("#print"))
+    == "A print of 31 closed paths. Ember 89.1% · Pearl 10.9% · like Pluto & Charon"
+  tab.click("Earth & Moon")
+  wait(100ms)
+  expect tab.name_of(css("#print")) == at_first
+}
+
+test "the keys turn the dial, and stop at its ends" {
+  tab = open_tab("/")
+  for (key, expected) in [
+    ("right", "101"), ("pagedown", "81"), ("home", "0"), ("left", "0"), ("end", "300"),
+    ("up", "300"),
+  ] {
+    tab.press_in(dial, key)
+    expect notch(tab) == expected
+  }
+
+  tab.reload()
+  expect readout(tab) == ["1.00 : 1", "Ember 50.0%", "Pearl 50.0%"]
+}
+
+test "the dial follows a drag, and only a drag" {
+  tab = open_tab("/")
+  tab.point_at(dial, 150.0, 14.0)
+  expect notch(tab) == "100"
+  tab.pointer_down()
+  expect notch(tab) == "150"
+  tab.point_at(dial, 250.0, 46.0)
+  expect notch(tab) == "225"
+  tab.point_at(dial, 200.0, 158.0)
+  expect notch(tab) == "300"
+  tab.pointer_up()
+  tab.point_at(dial, 150.0, 14.0)
+  expect notch(tab) == "300"
+}
+
+test "each layer has an arc over the masses where it closes" {
+  tab = open_tab("/")
+  wait(100ms)
+  expect tab.count(css(".span")) == 4
+
+  // The first goes from end to end. The second stops just past the top.
+  expect tab.attribute(css(".span:nth-of-type(3)"), "d")
+    == "M 34.0 146.0 A 116 116 0 0 1 266.0 146.0"
+  expect tab.attribute(css(".span:nth-of-type(4)"), "d")
+    == "M 38.5 146.0 A 111.5 111.5 0 0 1 157.0 34.7"
+}
+
+test "the dial turns by itself, comes back from the end, and stops when it's touched" {
+  tab = open_tab("/")
+  tab.press_in(dial, "end")
+  tab.click("Turn by itself")
+  wait(300ms)
+  expect 290 < (notch(tab).to_int() else 0) < 300
+  tab.click("Earth & Moon")
+  wait(300ms)
+  expect notch(tab) == "100" and tab.is_visible("Turn by itself")
+}
