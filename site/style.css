@@ -58,3 +58,14 @@ section > header { display: flex; align-items: center; justify-content: space-be
 section > p { margin: 0; }
 
 button[aria-pressed="true"] { color: var(--cream); box-shadow: inset 0 0 0 1px #f0b35a; }
+
+.gallery {
+  grid-area: gallery;
+  display: flex;
+  flex-direction: column;
+  gap: 0.75rem;
+  min-height: 0;
+  padding: 1.1rem 1.1rem 0;
+  border-left: 1px solid var(--line);
+  background: var(--panel);
+}

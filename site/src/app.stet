@@ -1,7 +1,10 @@
 import site
+import widgets/toasts
 import ./state/studio
 import ./views/dial { Masses }
 import ./views/print { Print }
+import ./views/search { Search }
+import ./views/shelves { Shelves }
 
 // Nearly all of the page's time goes on flying moons, which is about twenty times as fast in Wasm.
 const config = site.Config { base: "./", wasm: ["site/src/rules/flight", "site/src/rules/scout"] }
@@ -21,5 +24,7 @@ view Page() {
     </header>
     <div class="controls"><Masses/></div>
     <div class="stage"><Print/></div>
+    <div class="gallery"><Search/><Shelves/></div>
+    <toasts.ToastList/>
   </main>
 }

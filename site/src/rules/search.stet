@@ -1,6 +1,7 @@
 // Looks for closed paths. From one spot on the line through the worlds, it tries a fan of speeds in
 // both directions. Where two neighbors cross the line leaning opposite ways, a speed between them
 // may cross at right angles, so that pair is promising and is refined.
+import json { Json }
 import ./flight { Launch }
 import ./orbit { Orbit, Seed, close }
 import ./refine { Nudge, refine }
@@ -10,6 +11,7 @@ import ./worlds { Worlds }
 // Speeds are in hundredths of the speed at which the worlds pass each other.
 pub const top_speed = 250
 pub data Speeds { slowest: Int, fastest: Int } where 0 <= slowest <= fastest <= top_speed
+pub Speeds is Json
 
 pub fn Speeds.has(self, speed: F64) -> Bool {
   F64(@slowest) / 100.0 <= speed.abs() <= F64(@fastest) / 100.0

@@ -1,7 +1,8 @@
 // The print that's being made: its design, and the lace that's woven from that.
 import storage
 import worker
-import ../rules/design { Design, Layer, Origin }
+import widgets/toasts
+import ../rules/design { Design, Layer, Origin, most_layers }
 import ../rules/lace { Lace, Order, Strand }
 import ../rules/track { Track, follow }
 import ../rules/worlds { Notch }
@@ -26,13 +27,26 @@ pub fn set_notch(to: Notch) {
   if to != @notch { @saved.change(it => it.notch = to) }
 }
 
+// Puts a path in the print, or takes it out if it's there.
+pub fn toggle_layer(origin: Origin, name: Str) {
+  if @design.layer(origin) is not none { return @saved.change(it => it.remove(origin)) }
+  add_layer(@design.new_layer(origin, name))
+}
+
+fn add_layer(layer: Layer) {
+  if not @saved.change(it => it.add(layer)) and @design.layer(layer.origin) is none {
+    toasts.show("A print holds {most_layers} layers. Remove one to make room.", kind: :warning)
+  }
+}
+
 // Each layer's track, by the key of its origin. It's none for a saved launch that doesn't close.
 var tracks = Map<Text, Track?>()
 
 pub fn is_followed(origin: Origin) -> Bool { @tracks.has(origin.key()) }
 pub fn track_of(origin: Origin) -> Track? { try @tracks.get(origin.key()) }
 
-live unfollowed = @design.layers.map(layer => layer.origin).filter(origin => not is_followed(origin))
+live unfollowed =
+  @design.layers.map(layer => layer.origin).filter(origin => not is_followed(origin))
 
 task keep_following {
   loop {

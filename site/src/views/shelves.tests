@@ -1,0 +1,90 @@
+import test_tabs { BrowserTab, css, wait }
+import ./visits { design_of, open_with, path_count }
+import ../rules/gallery { Batch, Gallery }
+import ../rules/search { Speeds }
+
+with test_tabs
+
+fn search_between(tab: BrowserTab, slowest: Int, fastest: Int) {
+  tab.type("Slowest launch", "{slowest}")
+  tab.type("Fastest launch", "{fastest}")
+  wait(1s)
+}
+
+fn card(number: Int) -> Text { css(".shelf li:nth-child({number}) button") }
+
+test "the counts, the shelves and the labels are those of the search that was asked for" {
+  set_time_limit(120s)
+  tab = open_with(design_of([]))
+  tab.click("Pluto & Charon")
+  search_between(tab, 100, 150)
+  expect tab.texts(css("output")).has("1.00 to 1.50")
+
+  var gallery = Gallery(200, Speeds { slowest: 100, fastest: 150 })
+  for spot in 0..35 { gallery.add(Batch.from_spot(200, spot, gallery.speeds)) }
+  tally = gallery.tally
+  expect tab.texts(css(".gallery dd"))
+    == [35 * 2 * 80, tally.hit, tally.promising, tally.closed].map(count => count.with_commas())
+  expect tab.is_visible("{gallery.finds.size} different shapes")
+
+  for shape in Shape.all {
+    finds = gallery.finds.filter(find => find.look.shape == shape)
+    tab.click("{shape.title} {finds.size}")
+    expect tab.texts(css(".shelf b")) == finds.map(find => find.look.name())
+    expect tab.texts(css(".shelf small")) == finds.map(find => words.label(find.orbit))
+  }
+}
+
+test "a card puts its path in the print, and takes it out again" {
+  set_time_limit(120s)
+  tab = open_with(design_of([]))
+  search_between(tab, 35, 45)
+  tab.click("4 petals: 3 turns counterclockwise round Ember, 0 turns round Pearl")
+  wait(100ms)
+  expect path_count(tab) == 7 and tab.count(css(".shelf [aria-pressed=true]")) == 1
+  tab.click(css(".shelf [aria-pressed=true]"))
+  wait(100ms)
+  expect path_count(tab) == 0 and tab.count(css(".shelf [aria-pressed=true]")) == 0
+}
+
+test "a ninth layer is refused, with a reason" {
+  set_time_limit(120s)
+  tab = open_with(design_of([
+    :bean, :ring, :eight, :wreath, :four_petals, :seven_petals, :horseshoe,
+  ]))
+  search_between(tab, 130, 140)
+  tab.click(card(1))
+  expect not tab.is_visible("A print holds 8 layers. Remove one to make room.")
+  tab.click(card(2))
+  expect tab.is_visible("A print holds 8 layers. Remove one to make room.")
+  expect tab.attribute(card(2), "aria-pressed") == "false"
+}
+
+test "a card that's picked just after the dial has turned is carried to the new masses" {
+  set_time_limit(120s)
+  tab = open_with(design_of([]))
+  search_between(tab, 35, 45)
+  tab.click("Twins")
+  tab.click("4 petals: 3 turns counterclockwise round Ember, 0 turns round Pearl")
+  wait(100ms)
+  expect tab.name_of(css("#print"))
+    == "A print of 7 closed paths. Ember 50.0% · Pearl 50.0% · like Twins"
+}
+
+test "searching further adds a round, and new masses start the count again" {
+  set_time_limit(120s)
+  tab = open_with(design_of([]))
+  wait(1s)
+  expect tab.is_visible("None were found. Try a wider range of speeds, or other masses.")
+  tab.click("Search further")
+  expect tab.is_disabled("Search further")
+  wait(1s)
+  expect tab.texts(css(".gallery dd"))[0] == "11,200"
+
+  // This one is interrupted.
+  tab.click("Search further")
+  wait(50ms)
+  tab.click("Twins")
+  wait(1s)
+  expect tab.texts(css(".gallery dd"))[0] == "5,600" and tab.is_enabled("Search further")
+}

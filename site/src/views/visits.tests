@@ -1,0 +1,33 @@
+// Ways for page tests to begin.
+import json
+import test_tabs { BrowserTab, css, open_blank_tab, wait }
+import ../rules/design { Design, Layer, Origin }
+import ../rules/samples { Sample }
+
+// Opens the page with this design saved. The speeds are all the same, so the search is over at once.
+pub fn open_with(design: Design) -> BrowserTab {
+  tab = open_blank_tab()
+  tab.resize(1440, 900)
+  tab.set_reduced_motion(true)
+  tab.store(:local, "design", json.encode(design))
+  tab.store(:local, "speeds", `{"slowest":250,"fastest":250}`)
+  tab.visit("/")
+  wait(100ms)
+  tab
+}
+
+// A design for the Earth and the Moon, with one thread of each sample.
+pub fn design_of(samples: [Sample]) -> Design {
+  var design = Design.blank(100)
+  for sample in samples {
+    layer = design.new_layer(Origin { notch: 100, seed: sample.seed() }, sample.name)
+    _ = design.add(Layer { ..layer, threads: 1 })
+  }
+
+  design
+}
+
+// How many paths the print says that it has.
+pub fn path_count(tab: BrowserTab) -> Int {
+  tab.name_of(css("#print")).split(' ').list()[3].to_int() else panic("the print's name has changed")
+}
