@@ -13,6 +13,15 @@
   --cream: #f3ecdd;
   --ember: #ff9d42;
   --pearl: #a9d4ff;
+
+  /* The look's own surfaces take the same night blue. */
+  --background: #090b18;
+  --card: #151a36;
+  --popover: #151a36;
+  --secondary: #1d2345;
+  --accent: #262c4d;
+  --muted: #1d2345;
+  --border: #262c4d;
 }
 
 body { background: var(--night); }

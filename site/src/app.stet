@@ -2,6 +2,7 @@ import site
 import widgets/toasts
 import ./state/studio
 import ./views/dial { Masses }
+import ./views/layers { Layers }
 import ./views/print { Print }
 import ./views/search { Search }
 import ./views/shelves { Shelves }
@@ -22,7 +23,7 @@ view Page() {
         </p>
       }
     </header>
-    <div class="controls"><Masses/></div>
+    <div class="controls"><Masses/><Layers/></div>
     <div class="stage"><Print/></div>
     <div class="gallery"><Search/><Shelves/></div>
     <toasts.ToastList/>

@@ -1,4 +1,5 @@
 // How the page words its figures.
+import math { tau }
 import ./orbit { Orbit }
 import ./worlds { Landmark, Notch, World, Worlds }
 
@@ -41,3 +42,24 @@ pub fn masses(notch: Notch) -> Text {
   landmark = Landmark.all.first_where(it => it.notch == notch) else return shares
   "{shares} · like {landmark.title}"
 }
+
+// A year is the time that the worlds take to go round each other.
+pub fn lap_time(orbit: Orbit) -> Text { "{(orbit.seed.period / tau).to_fixed(2)} of their years" }
+
+// A number below 1, as in "3 × 10⁻¹²". It's rounded up, so a gap never looks smaller than it is.
+pub fn tiny(number: F64) -> Text {
+  if number == 0.0 { return "0" }
+  for places in reverse 1..=20 {
+    for digit in 1..=9 {
+      if number <= F64.from_decimal(digit, -places) { return "{digit} × 10⁻{superscript(places)}" }
+    }
+  }
+
+  "1"
+}
+
+fn superscript(number: Size) -> Text {
+  "{number}".bytes.map(digit => superscript_digits[digit - '0']).join("")
+}
+
+const superscript_digits: List<Text> = ["⁰", "¹", "²", "³", "⁴", "⁵", "⁶", "⁷", "⁸", "⁹"]

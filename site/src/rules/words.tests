@@ -17,3 +17,8 @@ expect masses(250) == "Ember 76.7% · Pearl 23.3%"
 test "each notch reads differently from the one before" {
   for notch in 1..=300 { expect percent(notch, :pearl) != percent(notch - 1, :pearl) }
 }
+
+expect [0.0, 1e-6, 2.1e-12, 9.5e-10, 1e-25].map(gap => tiny(gap))
+  == ["0", "1 × 10⁻⁶", "3 × 10⁻¹²", "1 × 10⁻⁹", "1 × 10⁻²⁰"]
+
+expect lap_time(Sample.seven_petals.orbit()) == "2.01 of their years"

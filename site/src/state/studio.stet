@@ -2,8 +2,9 @@
 import storage
 import worker
 import widgets/toasts
-import ../rules/design { Design, Layer, Origin, most_layers }
+import ../rules/design { Design, Ink, Layer, Origin, most_layers }
 import ../rules/lace { Lace, Order, Strand }
+import ../rules/ribbon { ThreadCount }
 import ../rules/track { Track, follow }
 import ../rules/worlds { Notch }
 
@@ -37,6 +38,19 @@ fn add_layer(layer: Layer) {
   if not @saved.change(it => it.add(layer)) and @design.layer(layer.origin) is none {
     toasts.show("A print holds {most_layers} layers. Remove one to make room.", kind: :warning)
   }
+}
+
+pub action remove_layers(layers: List<Layer>, notice: Text) {
+  overlap if running
+
+  for layer in layers { @saved.change(it => it.remove(layer.origin)) }
+  if await toasts.show_with_button(notice, "Undo") {
+    for layer in layers { add_layer(layer) }
+  }
+}
+
+pub fn restyle(origin: Origin, ink: Ink, threads: ThreadCount) {
+  @saved.change(it => it.restyle(origin, ink, threads))
 }
 
 // Each layer's track, by the key of its origin. It's none for a saved launch that doesn't close.

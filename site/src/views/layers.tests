@@ -1,0 +1,88 @@
+import json
+import test_tabs { BrowserTab, css, role, wait }
+import ./visits { design_of, open_with, path_count }
+import ../rules/design { Design, Origin }
+import ../rules/samples { Sample }
+
+with test_tabs
+
+fn names(tab: BrowserTab) -> List<Text> { tab.texts(css(".layer b")) }
+
+test "each layer is labeled with its turns round each world" {
+  tab = open_with(design_of([:seven_petals, :eight, :horseshoe]))
+  expect names(tab) == ["7 petals", "Knot", "Horseshoe"]
+  expect tab.texts(css(".layer .title small"))
+    == ["Ember 5↺ · Pearl 0", "Ember 1↺ · Pearl 1↻", "Ember 0 · Pearl 0"]
+}
+
+test "the figures give the launch, the lap and both gaps" {
+  tab = open_with(design_of([:four_petals]))
+  tab.click("Figures for 4 petals")
+  orbit = Sample.four_petals.orbit()
+  gaps = [orbit.flight.finish.x + 0.575, orbit.flight.finish.vy - Sample.four_petals.speed]
+  position = words.tiny(gaps[0].hypot(orbit.flight.finish.y))
+  velocity = words.tiny(gaps[1].hypot(orbit.flight.finish.vx))
+  expect position != velocity
+  expect tab.texts(css(".layer dd"))
+    == ["0.398", "1.01 of their years", position, velocity, "1 × 10⁻⁶"]
+}
+
+test "threads and colors change one layer, and last through a reload" {
+  set_time_limit(120s)
+  tab = open_with(design_of([:bean, :ring]))
+  tab.type("Threads of Ring", "5")
+  tab.click("Color of Ring")
+  tab.click("Mint")
+  tab.reload()
+  wait(100ms)
+  expect tab.texts(css(".layer .count")) == ["1 thread", "5 threads"] and path_count(tab) == 6
+  saved = json.decode<Design>(tab.stored(:local, "design") else "")
+  expect saved.layers.map(layer => layer.ink.title) == ["Gold", "Mint"]
+}
+
+test "a layer that's lost at these masses says so, and leads back to where it closes" {
+  tab = open_with(design_of([:eight, :ring]))
+  tab.click("Twins")
+  wait(100ms)
+  expect path_count(tab) == 1 and tab.has_text(css(".resting"), "Lost at these masses.")
+  tab.click("Turn to 34.8 : 1")
+  wait(100ms)
+  expect path_count(tab) == 2 and tab.count(css(".resting")) == 0
+}
+
+test "removing and clearing can be undone" {
+  tab = open_with(design_of([:bean, :ring]))
+  tab.click("Remove Bean")
+  expect names(tab) == ["Ring"]
+  tab.click("Undo")
+  wait(1s)
+  expect names(tab) == ["Ring", "Bean"]
+  tab.click("Clear")
+  wait(100ms)
+  expect path_count(tab) == 0 and tab.is_disabled("Clear")
+  expect tab.is_visible("The print is empty. Pick a path from the gallery to begin.")
+  tab.click("Undo")
+  wait(100ms)
+  expect names(tab) == ["Ring", "Bean"] and path_count(tab) == 2
+}
+
+test "a saved launch that doesn't close is never drawn" {
+  var design = design_of([:ring])
+  _ = design.add(design.new_layer(Origin { notch: 99, seed: Sample.bean.seed() }, "Forged"))
+  design.notch = 99
+  tab = open_with(design)
+  expect path_count(tab) == 1 and tab.is_visible("This saved path doesn't close.")
+}
+
+test "two tabs that change the print keep each other's work" {
+  set_time_limit(120s)
+  tab = open_with(design_of([:bean, :ring, :wreath]))
+  other = test_tabs.open_tab("/")
+  wait(100ms)
+  tab.click("Remove Bean")
+  other.click("Remove Ring")
+  other.click("Sun & Jupiter")
+  wait(100ms)
+  expect names(tab) == ["Wreath"] and names(other) == ["Wreath"]
+  expect tab.attribute("Mass dial", "aria-valuenow") == "0"
+}
