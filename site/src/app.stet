@@ -6,6 +6,7 @@ import ./views/layers { Layers }
 import ./views/print { Print }
 import ./views/search { Search }
 import ./views/shelves { Shelves }
+import ./views/tools { Tools }
 
 // Nearly all of the page's time goes on flying moons, which is about twenty times as fast in Wasm.
 const config = site.Config { base: "./", wasm: ["site/src/rules/flight", "site/src/rules/scout"] }
@@ -24,7 +25,7 @@ view Page() {
       }
     </header>
     <div class="controls"><Masses/><Layers/></div>
-    <div class="stage"><Print/></div>
+    <div class="stage"><Print/><Tools/></div>
     <div class="gallery"><Search/><Shelves/></div>
     <toasts.ToastList/>
   </main>

@@ -7,11 +7,12 @@ import ../rules/worlds { World }
 
 pub type Pen = CanvasRenderingContext2D
 
-// Sizes a canvas in pixels, and gives a pen for which it's `units` wide.
+// Wipes a canvas and sizes it in pixels, and gives a pen for which it's `units` wide.
 pub fn prepare(canvas: HTMLCanvasElement, width: F64, height: F64, units: F64) -> Pen? {
-  canvas.width = width.round()
-  canvas.height = height.round()
+  if F64(canvas.width) != width.round() { canvas.width = width.round() }
+  if F64(canvas.height) != height.round() { canvas.height = height.round() }
   pen = try canvas.get_context("2d")
+  pen.reset()
   pen.scale(width.round() / units, width.round() / units)
   pen.line_join = :round
   pen

@@ -1,7 +1,11 @@
 // The print, in the middle of the page.
 import browser
+import ../paint/brush { prepare }
+import ../paint/moons
 import ../paint/poster
 import ../rules/words
+import ../rules/worlds { Worlds }
+import ../state/stage
 import ../state/studio
 
 pub view Print() {
@@ -21,6 +25,19 @@ pub view Print() {
     poster.paint(canvas, @pixels_wide, studio.design, studio.lace)
   }
 
+  task repaint_overlay {
+    run while @pixels_wide > 0.0
+    restart on @pixels_wide,
+      studio.design.layers,
+      studio.lace_version,
+      stage.has_moons,
+      stage.time,
+      stage.glimpsed?.orbit.seed
+
+    await next_draw()
+    paint_overlay(document.element("canvas#overlay"), @pixels_wide)
+  }
+
   <div class="print">
     <canvas
       id="print"
@@ -28,7 +45,24 @@ pub view Print() {
       aria-label={description()}
       on.mount={watch_size(element)}
     ></canvas>
+    <canvas id="overlay" aria-hidden="true"></canvas>
   </div>
+}
+
+fn paint_overlay(canvas: HTMLCanvasElement, pixels_wide: F64) {
+  pen = prepare(canvas, pixels_wide, pixels_wide * poster.height / poster.width, poster.width)
+    else return
+  camera = poster.camera_for(studio.lace)
+
+  // The gallery may still hold paths for the masses that the dial has just left.
+  if stage.glimpsed is some(find) and find.orbit.worlds == Worlds.at(studio.lace.notch) {
+    moons.paint_glimpse(pen, camera, find.orbit)
+  }
+
+  if not stage.has_moons { return }
+  for it in poster.inked(studio.design, studio.lace) {
+    moons.paint_moon(pen, camera, it.strand.ribbon.middle, it.color, stage.time)
+  }
 }
 
 fn description() -> Text {

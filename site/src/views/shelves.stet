@@ -8,11 +8,19 @@ import ../rules/gallery { Find }
 import ../rules/shape { Shape }
 import ../rules/words
 import ../state/finder
+import ../state/stage
 import ../state/studio
 
 pub view Shelves() {
   var shape = Shape.petals
   live shelf = finder.gallery.shelf(@shape)
+
+  // A card that goes from under the pointer never hears it leave.
+  task end_glimpse {
+    restart on @shape, finder.gallery.notch, finder.gallery.speeds
+
+    stage.glimpse(none)
+  }
 
   <section class="shelves" aria-label="Gallery">
     <tabs.Tabs
@@ -64,6 +72,8 @@ view Card(find: Frozen<Find>, origin: Origin) {
     aria-pressed={@layer is not none}
     style.--ink={@layer?.ink.color}
     on.click={studio.toggle_layer(origin, find.look.name())}
+    on.pointerenter={if not event.touch { stage.glimpse(find) }}
+    on.pointerleave={stage.glimpse(none)}
   >
     <canvas on.mount={thumbnail.paint(element, find)}></canvas>
     if @layer is not none { <span class="tick"><Icon name={icons.check}/></span> }

@@ -1,0 +1,84 @@
+// These read pixels, at places that are worked out here from the plain model and the print's
+// layout.
+import test_tabs { BrowserTab, TestColor, css, wait }
+import ./visits { design_of, open_with }
+import ../rules/model { fly_slowly }
+import ../rules/samples { Sample }
+
+with test_tabs
+
+// With just the ring, the picture spans from -0.575 to 1.1, over 860 of the print's 1000 units.
+fn color_near(tab: BrowserTab, canvas: Str, x: F64, y: F64) -> TestColor {
+  pixel = tab.bounding_box(css("#print")).width / 1000.0
+  scale = 860.0 / 1.675
+  (across, down) = (pixel * (70.0 + (x + 0.575) * scale), pixel * (510.0 - y * scale))
+  around = [(0.0, 0.0), (0.5, 0.0), (-0.5, 0.0), (0.0, 0.5), (0.0, -0.5)]
+  colors = around.map(((dx, dy)) => tab.color_at(css(canvas), across + dx, down + dy))
+  colors.max_by(it => it.a * (it.r + it.g + it.b)) else TestColor {}
+}
+
+fn ring_at(time: F64) -> (F64, F64) {
+  finish = fly_slowly(0.01215, Sample.ring.seed().launch.state(), time).finish
+  (finish.x, finish.y)
+}
+
+fn is_gold(color: TestColor) -> Bool { color.r > 150 and color.r > color.b + 60 }
+fn is_dark(color: TestColor) -> Bool { color.r + color.g + color.b < 130 }
+
+test "the thread is drawn where the moon flies, in its layer's color" {
+  set_time_limit(120s)
+  tab = open_with(design_of([:ring]))
+  for time in [0.2, 0.7, 1.3] {
+    (x, y) = ring_at(time)
+    expect is_gold(color_near(tab, "#print", x, y))
+    expect is_dark(color_near(tab, "#print", 0.8 * x, 0.8 * y))
+  }
+
+  tab.click("Color of Ring")
+  tab.click("Sky")
+  wait(50ms)
+  (x, y) = ring_at(0.7)
+  sky = color_near(tab, "#print", x, y)
+  expect sky.b > 150 and sky.b > sky.r + 60
+}
+
+test "each world is drawn at its place, as large as the disk that paths must miss" {
+  tab = open_with(design_of([:ring]))
+
+  // Ember's radius is 0.0697, and Pearl's is 0.0161.
+  expect color_near(tab, "#print", 0.0, -0.064).r > 240
+    and color_near(tab, "#print", 0.0, -0.077).r < 140
+  expect color_near(tab, "#print", 1.0, -0.012).b > 240
+    and color_near(tab, "#print", 1.0, -0.022).b < 160
+}
+
+test "a moon runs the way that its label says, and only while moons are on" {
+  set_time_limit(120s)
+  tab = open_with(design_of([:ring]))
+  expect tab.texts(css(".layer .title small")) == ["Ember 1↻ · Pearl 0"]
+  expect color_near(tab, "#overlay", -0.575, 0.0).a == 0
+  tab.click("Moons")
+  wait(700ms)
+
+  // Clockwise from the left is over the top.
+  (x, y) = ring_at(0.47)
+  expect y > 0.5
+    and color_near(tab, "#overlay", x, y).a > 150
+    and color_near(tab, "#overlay", x, -y).a == 0
+  tab.click("Moons")
+  wait(50ms)
+  expect color_near(tab, "#overlay", x, y).a == 0
+}
+
+test "a card's path is glimpsed on the print while the pointer is on it" {
+  set_time_limit(120s)
+  tab = open_with(design_of([:ring]))
+  tab.type("Slowest launch", "35")
+  tab.type("Fastest launch", "45")
+  wait(500ms)
+  place = fly_slowly(0.01215, Sample.four_petals.seed().launch.state(), 1.0).finish
+  tab.hover("4 petals: 3 turns counterclockwise round Ember, 0 turns round Pearl")
+  expect color_near(tab, "#overlay", place.x, place.y).r > 150
+  tab.hover("Moons")
+  expect color_near(tab, "#overlay", place.x, place.y).a == 0
+}
