@@ -63,3 +63,15 @@ fn superscript(number: Size) -> Text {
 }
 
 const superscript_digits: List<Text> = ["⁰", "¹", "²", "³", "⁴", "⁵", "⁶", "⁷", "⁸", "⁹"]
+
+// The name of a print's file. It keeps the title's letters, in any alphabet, but no punctuation.
+pub fn file_name(title: Str) -> Text {
+  spaced = title.bytes.map(byte => if byte is 'a'..='z' | 'A'..='Z' | '0'..='9' | 128..=255 {
+    byte
+  } else {
+    ' '
+  })
+
+  stem = spaced.utf8_lossy().lower_ascii().words().list().join("-")
+  "{if stem.is_empty() { "lace" } else { stem }}.png"
+}

@@ -22,3 +22,6 @@ expect [0.0, 1e-6, 2.1e-12, 9.5e-10, 1e-25].map(gap => tiny(gap))
   == ["0", "1 × 10⁻⁶", "3 × 10⁻¹²", "1 × 10⁻⁹", "1 × 10⁻²⁰"]
 
 expect lap_time(Sample.seven_petals.orbit()) == "2.01 of their years"
+
+expect ["For Zoë: 1/2", " ../ ", ""].map(title => file_name(title))
+  == ["for-zoë-1-2.png", "lace.png", "lace.png"]

@@ -28,6 +28,8 @@ pub fn set_notch(to: Notch) {
   if to != @notch { @saved.change(it => it.notch = to) }
 }
 
+pub fn set_title(to: Str) { @saved.change(it => it.title = to) }
+
 // Puts a path in the print, or takes it out if it's there.
 pub fn toggle_layer(origin: Origin, name: Str) {
   if @design.layer(origin) is not none { return @saved.change(it => it.remove(origin)) }
@@ -84,6 +86,7 @@ live pattern = Pattern {
 var woven: Pattern? = none
 
 pub live is_up_to_date = @woven == @pattern
+pub live is_complete = @is_up_to_date and @unfollowed.is_empty()
 
 // A layer has no order where its path can't be followed.
 fn order_for(layer: Layer) -> Order? {

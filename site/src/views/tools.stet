@@ -1,9 +1,47 @@
 // The row of controls under the print.
+import browser
 import icons { Icon }
+import widgets/toasts
+import ../paint/poster
+import ../rules/words
 import ../state/stage
+import ../state/studio
+
+// That's 8 by 10 inches, at 300 to the inch.
+const download_width = 2400.0
 
 pub view Tools() {
   <div class="tools">
-    <button aria-pressed={stage.has_moons} on.click={stage.toggle_moons()}><Icon name={icons.orbit}/>"Moons"</button>
+    <input
+      aria-label="Title of the print"
+      placeholder="Title"
+      maxlength="48"
+      value={studio.design.title}
+      on.input={studio.set_title(value)}
+    />
+    <button aria-pressed={stage.has_moons} on.click={stage.toggle_moons()}>
+      <Icon name={icons.orbit}/>"Moons"
+    </button>
+    <button
+      class="primary"
+      disabled={download.running or studio.design.layers.is_empty()}
+      on.click={download()}
+    >
+      <Icon name={icons.download}/>"Download"
+    </button>
   </div>
+}
+
+action download() {
+  skip if running
+
+  // A layer that was picked a moment ago belongs in the file too.
+  await until studio.is_complete or studio.has_lost_workers
+  canvas = document.create_element("canvas")
+  poster.paint(canvas, download_width, studio.design, studio.lace)
+  name = words.file_name(studio.design.title)
+  picture = await canvas.blob("image/png")
+    else return toasts.show("This browser couldn't make the picture.", kind: :error)
+
+  Files.download(File([picture], name, type: "image/png"))
 }

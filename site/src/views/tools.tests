@@ -1,0 +1,28 @@
+import test_tabs { becomes_true, wait }
+import ./visits { design_of, open_with }
+
+with test_tabs
+
+test "the download is the print at full size, named for its title" {
+  set_time_limit(120s)
+  tab = open_with(design_of([:ring]))
+  tab.type("Title of the print", "For Ada")
+  tab.reload()
+  expect tab.value("Title of the print") == "For Ada"
+
+  // The lace isn't woven yet, so the download has to wait for it.
+  tab.click("Download")
+  expect becomes_true(1s, () => tab.downloads().size == 1)
+  file = tab.downloads()[0]
+  expect file.name == "for-ada.png" and file.body[1..4] == "PNG".bytes
+  expect (file.body.be32(16), file.body.be32(20)) == (some(2400), some(3000))
+
+  wait(100ms)
+  tab.click("Download")
+  expect becomes_true(1s, () => tab.downloads().size == 2)
+  expect tab.downloads()[1].body == file.body
+}
+
+test "an empty print can't be downloaded" {
+  expect open_with(design_of([])).is_disabled("Download")
+}
