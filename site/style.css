@@ -13,18 +13,21 @@
   --cream: #f3ecdd;
   --ember: #ff9d42;
   --pearl: #a9d4ff;
-
-  /* The look's own surfaces take the same night blue. */
-  --background: #090b18;
-  --card: #151a36;
-  --popover: #151a36;
-  --secondary: #1d2345;
-  --accent: #262c4d;
-  --muted: #1d2345;
-  --border: #262c4d;
 }
 
 body { background: var(--night); }
+
+/* The page is always dark, and the look's own surfaces take the same night blue. */
+main.dark {
+  --background: var(--night);
+  --card: #151a36;
+  --popover: #151a36;
+  --secondary: #1d2345;
+  --muted: #1d2345;
+  --muted-foreground: var(--faint);
+  --accent: var(--line);
+  --border: var(--line);
+}
 
 /* On a wide screen, the print stays in the middle, and the columns beside it scroll by themselves. */
 .studio {
@@ -77,4 +80,28 @@ button[aria-pressed="true"] { color: var(--cream); box-shadow: inset 0 0 0 1px #
   padding: 1.1rem 1.1rem 0;
   border-left: 1px solid var(--line);
   background: var(--panel);
+}
+
+dialog { width: min(36rem, 100vw - 2rem); }
+
+/* On a middling screen, the print stays put while one column scrolls beside it. */
+@media (max-width: 1100px) {
+  .studio {
+    grid-template:
+      "stage header" auto
+      "stage controls" auto
+      "stage gallery" auto
+      / minmax(0, 1fr) 23rem;
+    height: auto;
+  }
+
+  .stage { position: sticky; top: 0; height: 100dvh; padding-inline: 1rem; }
+  .gallery { min-height: 80dvh; border-top: 1px solid var(--line); }
+}
+
+/* On a phone, the dial comes right under the print, so that both can be seen at once. */
+@media (max-width: 700px) {
+  .studio { grid-template: "header" "stage" "controls" "gallery" / minmax(0, 1fr); }
+  .stage { position: static; height: auto; padding: 0.9rem 0.75rem 0; }
+  .gallery { border-left: 0; }
 }

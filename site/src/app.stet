@@ -1,6 +1,7 @@
 import site
 import widgets/toasts
 import ./state/studio
+import ./views/about { About }
 import ./views/dial { Masses }
 import ./views/layers { Layers }
 import ./views/print { Print }
@@ -8,7 +9,7 @@ import ./views/search { Search }
 import ./views/shelves { Shelves }
 import ./views/tools { Tools }
 
-// Nearly all of the page's time goes on flying moons, which is about twenty times as fast in Wasm.
+// Nearly all of the page's time goes on flying moons, which is many times faster in Wasm.
 const config = site.Config { base: "./", wasm: ["site/src/rules/flight", "site/src/rules/scout"] }
 
 view Page() {
@@ -16,8 +17,10 @@ view Page() {
     <header>
       <h1>"Lace Around Two Worlds"</h1>
       <p>
-        "Turn with two circling worlds, and a tiny moon's path can close into petals, beans and horseshoes."
+        "Seen from a viewpoint that turns with two circling worlds, a tiny moon can trace closed "
+        "paths. Turn the dial, pick your favorites, and layer them into a print."
       </p>
+      <About/>
       if studio.has_lost_workers {
         <p class="alert danger" role="alert">
           "Part of the page didn't load. Reload it to try again."

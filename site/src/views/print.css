@@ -4,7 +4,7 @@
   width: min(100%, (100dvh - 5.25rem) * 0.8);
   aspect-ratio: 4 / 5;
   background: #04050e;
-  box-shadow: 0 0 0 1px var(--line), 0 1rem 4rem #000a;
+  box-shadow: 0 0 0 1px var(--line);
 }
 
 canvas { position: absolute; inset: 0; width: 100%; height: 100%; }

@@ -4,7 +4,8 @@ import test_tabs { BrowserTab, css, open_blank_tab, wait }
 import ../rules/design { Design, Layer, Origin }
 import ../rules/samples { Sample }
 
-// Opens the page with this design saved. The speeds are all the same, so the search is over at once.
+// Opens the page with this design saved. The speeds are all the same, so the search is over at
+// once.
 pub fn open_with(design: Design) -> BrowserTab {
   tab = open_blank_tab()
   tab.resize(1440, 900)
@@ -29,5 +30,6 @@ pub fn design_of(samples: [Sample]) -> Design {
 
 // How many paths the print says that it has.
 pub fn path_count(tab: BrowserTab) -> Int {
-  tab.name_of(css("#print")).split(' ').list()[3].to_int() else panic("the print's name has changed")
+  tab.name_of(css("#print")).split(' ').list()[3].to_int()
+    else panic("the print's name has changed")
 }

@@ -1,0 +1,47 @@
+// Explains the picture, and states the rules that its paths keep.
+import widgets/dialog
+
+pub view About() {
+  var is_open = false
+
+  <button class="link" on.click={@is_open = true}>"How it works"</button>
+  if @is_open {
+    <dialog.Dialog aria-label="How it works" on.close={@is_open = false}>
+      <h2 tabindex="-1" autofocus>"How it works"</h2>
+      <p>
+        "Two worlds, Ember and Pearl, circle each other counterclockwise. Your viewpoint turns with "
+        "them, so they seem to stand still. A moon too small to disturb them is launched straight "
+        "up or down from the line that joins them. Most launches crash, escape or wander. The page "
+        "tries thousands, and adjusts the near misses until they close."
+      </p>
+      <dl>
+        <dt>"Closed"</dt>
+        <dd>
+          "A path is closed only if the moon comes back to within one millionth of its start, in "
+          "both position and velocity. A length of 1 is the distance between the worlds, and a "
+          "speed of 1 is how fast they pass each other."
+        </dd>
+        <dt>"Hits"</dt>
+        <dd>
+          "A path that hits either world, at the size that it's drawn in the print, is discarded."
+        </dd>
+        <dt>"Labels"</dt>
+        <dd>
+          "“Ember 3↺ · Pearl 1↻” means that in one lap, the path winds 3 times counterclockwise "
+          "round Ember and once clockwise round Pearl. Turns in opposite directions cancel."
+        </dd>
+        <dt>"The dial"</dt>
+        <dd>
+          "It shares the mass between the worlds, since only their ratio shapes a path. Each "
+          "layer's colored arc shows how far its path can be followed before it hits a world or "
+          "stops closing. Turn back, and it returns."
+        </dd>
+        <dt>"Threads"</dt>
+        <dd>
+          "The faint threads beside a bright one are its neighbors. Each is a closed path too, with the same label."
+        </dd>
+      </dl>
+      <footer><button class="primary" on.click={@is_open = false}>"Close"</button></footer>
+    </dialog.Dialog>
+  }
+}
