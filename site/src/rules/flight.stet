@@ -1,5 +1,5 @@
 // Launches a moon, and records where it goes.
-import ./motion { Arc, State }
+import ./motion { Arc, State, advance }
 import ./worlds { World, Worlds, length }
 
 // Every launch is from the line through both worlds, and at right angles to it. A positive speed is
@@ -24,13 +24,20 @@ pub fn is_inside_a_world(worlds: Worlds, state: State) -> Bool {
   World.all.any(world => world.distance(state.x, state.y) <= worlds.radius(world))
 }
 
-// Flies for `duration`. This gives up if it notices that the moon is inside a world, where arcs get
-// ever shorter, but it may not notice a glancing hit.
+// A moon that's this far from the center of mass has left the picture.
+const farthest = 2.9
+
+pub fn has_escaped(worlds: Worlds, state: State) -> Bool {
+  length(state.x - worlds.share, state.y) > farthest
+}
+
+// Flies for `duration`. This gives up if the moon escapes, or is seen to be inside a world, where
+// arcs get ever shorter. It may not notice a glancing hit.
 export fn fly(worlds: Worlds, launch: Launch, duration: F64) -> Flight? {
   var state = launch.state(), left = duration
   var points: List<Point> = [Point { x: state.x, y: state.y, time: 0.0 }]
   while left > 0.0 {
-    if is_inside_a_world(worlds, state) { return none }
+    if is_inside_a_world(worlds, state) or has_escaped(worlds, state) { return none }
     arc = Arc(worlds, state)
     step = min(arc.duration(), left)
     end = arc.at(step)
@@ -46,6 +53,11 @@ export fn fly(worlds: Worlds, launch: Launch, duration: F64) -> Flight? {
   }
 
   Flight { points, finish: state }
+}
+
+// Where a flight ends, with no record of the way there.
+export fn finish_of(worlds: Worlds, launch: Launch, duration: F64) -> State {
+  advance(worlds, launch.state(), duration)
 }
 
 fn stride_count(from: State, to: State, time: F64) -> Int {

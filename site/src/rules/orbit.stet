@@ -1,6 +1,6 @@
 // What it takes for a path to be called closed. Only `close` can make an Orbit, and the page draws,
 // labels and lists nothing but Orbits.
-import ./flight { Flight, Launch, Point, fly }
+import ./flight { Flight, Launch, Point, finish_of, fly }
 import ./motion { State }
 import ./scout { scout }
 import ./winding { winding }
@@ -48,6 +48,7 @@ pub fn close(worlds: Worlds, seed: Seed) -> Orbit? {
   if not (velocity_gap(seed.launch, flight.finish) <= tolerance) { return none }
   if hits(worlds, :ember, flight.points) or hits(worlds, :pearl, flight.points) { return none }
   if not goes_anywhere(seed.launch, flight.points) or repeats_itself(worlds, seed) { return none }
+  if is_too_touchy(worlds, seed, flight.finish) { return none }
   ember_turns = winding(flight.points, :ember)
   pearl_turns = winding(flight.points, :pearl)
   Orbit { worlds, seed, flight, ember_turns, pearl_turns }
@@ -94,6 +95,19 @@ fn hits(worlds: Worlds, world: World, points: [Point]) -> Bool {
 // A moon that has hardly moved is near its start too, but it hasn't come back from anywhere.
 fn goes_anywhere(launch: Launch, points: [Point]) -> Bool {
   points.any(point => length(point.x - launch.x, point.y) > 0.01)
+}
+
+// Some paths magnify the least error a billionfold. They may close as they're computed here, but
+// that's no evidence that a moon would come back. So a launch that's off by far more than rounding
+// has to finish within the tolerance of this one.
+fn is_too_touchy(worlds: Worlds, seed: Seed, finish: State) -> Bool {
+  launch = Launch { x: seed.launch.x + 1e-13, speed: seed.launch.speed }
+  other = finish_of(worlds, launch, seed.period)
+  apart = max(
+    length(other.x - finish.x, other.y - finish.y),
+    length(other.vx - finish.vx, other.vy - finish.vy),
+  )
+  not (apart <= tolerance)
 }
 
 // A shorter path that's flown twice closes too, but its labels would be doubled. It gives itself

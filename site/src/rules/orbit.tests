@@ -65,7 +65,7 @@ test "a flight of no time, or of nonsense, isn't closed" {
     expect close(lone, Seed { ..seed, period }) is none
   }
 
-  for odd in [0.0, 1e300, F64.infinity(), F64.nan()] {
+  for odd in [0.0, 1e100, 1e300, F64.infinity(), F64.nan()] {
     expect close(lone, Seed { ..seed, launch: Launch { x: odd, speed: 1.0 } }) is none
     expect close(lone, Seed { ..seed, launch: Launch { x: 0.5, speed: odd } }) is none
   }
@@ -77,4 +77,14 @@ test "the moon is a quarter of the way round a circle after a quarter of any lap
     place = orbit.place_at((lap + 0.25) * orbit.seed.period)
     expect length(place.x, place.y + 0.25) < 1e-4
   }
+}
+
+test "a path that only closes thanks to its rounding isn't called closed" {
+  // This comes back as it's flown here, but the plain model misses by five times the tolerance.
+  worlds = Worlds(0.025577992425367357)
+  launch = Launch { x: 0.2755345470532664, speed: 2.0015694731498477 }
+  flight = fly(worlds, launch, 34.801907933560685) else panic("it hits nothing")
+  expect position_gap(launch, flight.finish) < 1e-6 and velocity_gap(launch, flight.finish) < 1e-6
+  expect not hits(worlds, :ember, flight.points) and not hits(worlds, :pearl, flight.points)
+  expect close(worlds, Seed { launch, period: 34.801907933560685 }) is none
 }

@@ -4,9 +4,9 @@
 // The motion looks the same in a mirror along that line, with time run backward. So if a launch
 // ever crosses the line at right angles again, the rest of its path mirrors the first part, and
 // closes.
-import ./flight { Launch, is_inside_a_world }
+import ./flight { Launch, has_escaped, is_inside_a_world }
 import ./motion { Arc, State }
-import ./worlds { Worlds, length }
+import ./worlds { Worlds }
 
 // `drift` is the moon's velocity along the line, which is 0 for a crossing at right angles.
 pub data Crossing { time: F64, x: F64, drift: F64, speed: F64 }
@@ -14,17 +14,12 @@ pub data Crossing { time: F64, x: F64, drift: F64, speed: F64 }
 pub type Fate = hit | escaped | flew_on
 pub data Report { crossings: List<Crossing>, fate: Fate }
 
-// A moon that's this far from the middle of the two worlds has left the picture.
-const farthest = 2.9
-
 // Flies until the moon has crossed the line `most_crossings` times, or for about `duration`.
 export fn scout(worlds: Worlds, launch: Launch, duration: F64, most_crossings: Int) -> Report {
   var state = launch.state(), time = 0.0, crossings = List<Crossing>()
   while time < duration and crossings.size < most_crossings {
     if is_inside_a_world(worlds, state) { return Report { crossings, fate: :hit } }
-    if length(state.x - worlds.share, state.y) > farthest {
-      return Report { crossings, fate: :escaped }
-    }
+    if has_escaped(worlds, state) { return Report { crossings, fate: :escaped } }
 
     arc = Arc(worlds, state)
     step = min(arc.duration(), duration - time)
