@@ -31,7 +31,7 @@ pub view Print() {
       studio.design.layers,
       studio.lace_version,
       stage.has_moons,
-      stage.time,
+      stage.laps,
       stage.glimpsed?.orbit.seed
 
     await next_draw()
@@ -61,7 +61,7 @@ fn paint_overlay(canvas: HTMLCanvasElement, pixels_wide: F64) {
 
   if not stage.has_moons { return }
   for it in poster.inked(studio.design, studio.lace) {
-    moons.paint_moon(pen, camera, it.strand.ribbon.middle, it.color, stage.time)
+    moons.paint_moon(pen, camera, it.strand.ribbon.middle, it.color, stage.time_in_lap(it.strand))
   }
 }
 

@@ -3,6 +3,7 @@
 import test_tabs { BrowserTab, TestColor, css, wait }
 import ./visits { design_of, open_with }
 import ../rules/model { fly_slowly }
+import ../rules/motion { State }
 import ../rules/samples { Sample }
 
 with test_tabs
@@ -68,6 +69,22 @@ test "a moon runs the way that its label says, and only while moons are on" {
   tab.click("Moons")
   wait(50ms)
   expect color_near(tab, "#overlay", x, y).a == 0
+}
+
+test "a moon keeps its place in its lap when the dial turns" {
+  set_time_limit(120s)
+  tab = open_with(design_of([:ring]))
+  tab.set_frame_rate(10)
+  tab.click("Moons")
+  wait(20s)
+
+  // The ring's lap is 2% longer for Pluto and Charon, which would add up over seven laps.
+  tab.click("Pluto & Charon")
+  wait(200ms)
+  lap = (0.7 * 20.05 / Sample.ring.period).floor_mod(1.0)
+  place =
+    fly_slowly(0.1085, State { x: -0.571135, y: 0.0, vx: 0.0, vy: 1.810267 }, lap * 1.955559).finish
+  expect color_near(tab, "#overlay", place.x, place.y).a > 50
 }
 
 test "a card's path is glimpsed on the print while the pointer is on it" {
