@@ -1,6 +1,8 @@
 import test_tabs { BrowserTab, css, wait }
 import ./visits { design_of, open_with, path_count }
 import ../rules/gallery { Batch, Gallery }
+import ../rules/model { fly_slowly }
+import ../rules/samples { Sample }
 import ../rules/search { Speeds }
 
 with test_tabs
@@ -87,4 +89,22 @@ test "searching further adds a round, and new masses start the count again" {
   tab.click("Twins")
   wait(1s)
   expect tab.texts(css(".gallery dd"))[0] == "5,600" and tab.is_enabled("Search further")
+}
+
+test "a card's picture is of its own path" {
+  set_time_limit(120s)
+  tab = open_with(design_of([]))
+  search_between(tab, 35, 45)
+  picture = css("[aria-label^='4 petals: 3 turns counterclockwise round Ember, 0'] canvas")
+  side = tab.bounding_box(picture).width
+
+  // The flower is centered on Ember, and its tips are 0.575 away. It fills 106 of 120 units.
+  scale = side * (53.0 / 120.0) / 0.575
+  for time in [0.0, 0.8, 2.0, 4.0] {
+    place = fly_slowly(0.01215, Sample.four_petals.seed().launch.state(), time).finish
+    (x, y) = (side / 2.0 + place.x * scale, side / 2.0 - place.y * scale)
+    expect [-1.0, -0.5, 0.0, 0.5, 1.0].any(dx => tab.color_at(picture, x + dx, y).a > 150)
+  }
+
+  expect tab.color_at(picture, 0.2 * side, 0.2 * side).a == 0
 }
