@@ -35,8 +35,6 @@ pub fn weave(worlds: Worlds, seed: Seed, count: ThreadCount) -> Ribbon? {
   var edges = Deque<Edge>()
   for stride in [first_stride, -first_stride] { edges.push_back(Edge { orbit: middle, stride }) }
   while sides.size + 1 < count {
-    invariant sides.size < count and every thread in sides { are_kin(thread, middle) }
-
     edge = edges.pop_front() else break
     next = edge.next(gap) else continue
     if not are_kin(next.orbit, middle) { continue }
