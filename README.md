@@ -33,8 +33,8 @@ can make an `Orbit`, and every path that's drawn is one. That includes paths rea
 
 ### What's proved
 
-These are about the flight as the page computes it. The first two hold because `close` checks them
-on every call, and the proof is that no `Orbit` can exist without passing.
+These are about the flight as the page computes it. Most hold because each path is checked, on
+every call, as it's closed or added, and the proof is that no code can get round the check.
 
 - An `Orbit` holds the flight of its own launch past its own worlds, and that flight finishes within
   a millionth of the launch, in position and in velocity.
@@ -63,7 +63,7 @@ on every call, and the proof is that no `Orbit` can exist without passing.
 - Only the ratio of the masses shapes a path, so one dial sets both. Pearl is never the heavier.
 - The worlds are equally dense, with a radius of 0.07 for the whole mass. That's far larger than
   life, so that they show. The print draws them at that size, and a card draws them no smaller than a
-  dot. A path that skims within about 4% of a radius is discarded too.
+  dot. A path that skims within about 4% of a radius may be discarded too.
 - Every launch is at right angles to the line through the worlds, so every path mirrors itself.
   Lopsided ones, such as a Trojan asteroid's, aren't looked for.
 - Also discarded are a shorter path that's flown twice, one that strays 2.9 from the center of mass
