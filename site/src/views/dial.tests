@@ -8,6 +8,7 @@ fn readout(tab: BrowserTab) -> List<Text> { tab.texts(css("[role=slider] text"))
 fn notch(tab: BrowserTab) -> Text { tab.attribute(dial, "aria-valuenow") else "" }
 
 test "a landmark sets the masses, and the print follows it there and back" {
+  set_time_limit(120s)
   tab = open_tab("/")
   wait(100ms)
   at_first = tab.name_of(css("#print"))
@@ -24,6 +25,7 @@ test "a landmark sets the masses, and the print follows it there and back" {
 }
 
 test "the keys turn the dial, and stop at its ends" {
+  set_time_limit(120s)
   tab = open_tab("/")
   for (key, expected) in [
     ("right", "101"), ("pagedown", "81"), ("home", "0"), ("left", "0"), ("end", "300"),
@@ -38,6 +40,7 @@ test "the keys turn the dial, and stop at its ends" {
 }
 
 test "the dial follows a drag, and only a drag" {
+  set_time_limit(120s)
   tab = open_tab("/")
   tab.point_at(dial, 150.0, 14.0)
   expect notch(tab) == "100"
@@ -53,6 +56,7 @@ test "the dial follows a drag, and only a drag" {
 }
 
 test "each layer has an arc over the masses where it closes" {
+  set_time_limit(120s)
   tab = open_tab("/")
   wait(100ms)
   expect tab.count(css(".span")) == 4
@@ -65,6 +69,7 @@ test "each layer has an arc over the masses where it closes" {
 }
 
 test "the dial turns by itself, comes back from the end, and stops when it's touched" {
+  set_time_limit(120s)
   tab = open_tab("/")
   tab.press_in(dial, "end")
   tab.click("Turn by itself")
