@@ -35,8 +35,9 @@ pub fn paint(canvas: HTMLCanvasElement, pixels_wide: F64, design: Design, lace: 
   strands = inked(design, lace)
   pen.fill_rect(0, 0, width, height + 1.0)
 
-  // From here on, light adds up, so the order of the layers makes no difference.
-  pen.global_composite_operation = :lighter
+  // From here on, light adds up, so the order of the layers makes no difference. It adds more and
+  // more slowly, so that a crowded place doesn't burn out to white.
+  pen.global_composite_operation = :screen
   for it in strands { paint_strand(pen, camera, it, width / pixels_wide) }
   add_bloom(pen)
   paint_sky(pen, camera, Worlds.at(lace.notch))
@@ -51,24 +52,26 @@ fn paint_strand(pen: Pen, camera: Camera, it: Inked, pixel: F64) {
   ribbon = it.strand.ribbon
   pen.stroke_style = it.color
   pen.line_width = max(0.8, 0.7 * pixel)
+
+  // The more often a path crosses itself, the less light each thread needs.
+  light = min(2.8 / it.strand.look.tangle, 1.0)
   for i, thread in ribbon.sides {
     // The threads fade toward the ribbon's edges.
-    pen.global_alpha = 0.62 - 0.4 * F64(i / 2 * 2) / F64(ribbon.sides.size)
+    pen.global_alpha = light * (0.8 - 0.45 * F64(i / 2 * 2) / F64(ribbon.sides.size))
     trace_orbit(pen, camera, thread)
     pen.stroke()
   }
 
-  pen.global_alpha = 0.95
-  pen.line_width = max(1.6, pixel)
+  pen.global_alpha = 1.0
+  pen.line_width = max(1.0 + 0.9 * light, pixel)
   trace_orbit(pen, camera, ribbon.middle)
   pen.stroke()
-  pen.global_alpha = 1.0
 }
 
 // Lays small, blurred copies of the picture over it. A browser that has no canvas filters still
 // gets a blur from the shrinking.
 fn add_bloom(pen: Pen) {
-  for (across, strength) in [(320.0, 0.4), (64.0, 0.45)] {
+  for (across, strength) in [(320.0, 0.5), (64.0, 0.5)] {
     small = OffscreenCanvas(across, across * height / width)
     blurrer = small.get_context("2d") else return
     blurrer.filter = "blur(2px)"

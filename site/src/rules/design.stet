@@ -4,6 +4,7 @@ import json { Json }
 import ./flight { Launch }
 import ./orbit { Seed }
 import ./ribbon { ThreadCount }
+import ./shape { Look }
 import ./worlds { Notch }
 
 pub table Ink | title: Str | color: Literal {
@@ -27,7 +28,6 @@ pub fn Origin.key(self) -> Text {
 pub data Layer { origin: Origin, name: Text, ink: Ink, threads: ThreadCount }
 
 pub const most_layers = 8
-const usual_threads = 7
 
 pub type Design { pub title: Text, pub notch: Notch, pub readonly layers: List<Layer> }
   claim @layers.size <= most_layers
@@ -48,9 +48,11 @@ pub fn Design.layer(self, origin: Origin) -> read Layer? {
 }
 
 // A layer for this path, in an ink that isn't in use if there's one left.
-pub fn Design.new_layer(self, origin: Origin, name: Str) -> Layer {
+pub fn Design.new_layer(self, origin: Origin, look: Look) -> Layer {
   ink = Ink.all.first_where(ink => not @layers.any(it => it.ink == ink)) else Ink.frost
-  Layer { origin, name, ink, threads: usual_threads }
+
+  // An intricate path has no room for many threads.
+  Layer { origin, name: look.name(), ink, threads: if look.tangle > 3.0 { 3 } else { 7 } }
 }
 
 // Returns false if the print is full, or has this path already.

@@ -7,13 +7,16 @@ fn origin(notch: Notch) -> Origin { Origin { notch, seed: Sample.bean.seed() } }
 
 test "each new layer gets an ink of its own, until the print is full" {
   var design = Design.blank(100)
-  for notch in 0..8 { expect design.add(design.new_layer(origin(notch), "Bean")) }
+  for notch in 0..8 {
+    expect design.add(design.new_layer(origin(notch), Sample.bean.look()))
+  }
+
   expect design.layers.map(it => it.ink) == Ink.all
-  expect not design.add(design.new_layer(origin(8), "Bean"))
+  expect not design.add(design.new_layer(origin(8), Sample.bean.look()))
 
   design.remove(origin(2))
   expect design.layers.map(it => it.origin.notch) == [0, 1, 3, 4, 5, 6, 7]
-  expect design.new_layer(origin(8), "Bean").ink == :rose
+  expect design.new_layer(origin(8), Sample.bean.look()).ink == :rose
 }
 
 test "restyling changes just the one layer" {
@@ -31,4 +34,10 @@ test "the starter's paths still close after they've been saved and read back" {
   for layer in design.layers {
     expect close(Worlds.at(design.notch), layer.origin.seed) is not none
   }
+}
+
+test "an intricate path begins with fewer threads" {
+  expect Sample.ring.look().tangle.is_near(1.0, 0.01)
+  expect Design.blank(100).new_layer(origin(100), Sample.bean.look()).threads == 7
+  expect Design.blank(100).new_layer(origin(100), Sample.seven_petals.look()).threads == 3
 }

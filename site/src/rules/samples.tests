@@ -1,6 +1,7 @@
 // Closed paths for the Earth and the Moon, which is notch 100 of the dial.
 import ./flight { Launch }
 import ./orbit { Orbit, Seed, close }
+import ./shape { Look }
 import ./worlds { Worlds }
 
 pub table Sample | x: F64              | speed: F64          | period: F64 {
@@ -20,3 +21,5 @@ pub fn Sample.seed(self) -> Seed {
 pub fn Sample.orbit(self) -> Orbit {
   close(Worlds.at(100), @seed()) else panic("{@name} should close")
 }
+
+pub fn Sample.look(self) -> Look { Look.of(@orbit()) }

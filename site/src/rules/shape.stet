@@ -2,7 +2,7 @@
 import math { pi, tau }
 import ./flight { Point }
 import ./orbit { Orbit }
-import ./worlds { World }
+import ./worlds { World, length }
 
 pub table Shape | title: Str   | noun: Str   | hint: Str {
   petals        | "Petals"     | "Flower"    | "They swing out from a world and back, again and again."
@@ -36,8 +36,9 @@ pub fn Bounds.join(self, other: Bounds) -> Bounds {
 pub fn Bounds.size(self) -> F64 { max(@right - @left, 2.0 * @top) }
 
 // `lobes` is how often the path swings out from its middle, and `spins` is how many whole turns its
-// heading makes, which is 1 or -1 for a plain loop.
-pub data Look { shape: Shape, lobes: Int, spins: Int, bounds: Bounds }
+// heading makes, which is 1 or -1 for a plain loop. `tangle` is its length, where a circle of its
+// size has a length of 1.
+pub data Look { shape: Shape, lobes: Int, spins: Int, tangle: F64, bounds: Bounds }
 
 pub fn Look.of(orbit: Orbit) -> Look {
   points = orbit.flight.points[..]
@@ -52,7 +53,22 @@ pub fn Look.of(orbit: Orbit) -> Look {
     evenness: (distances.min() else 0.0) / (distances.max() else 1.0),
   }
 
-  Look { shape: classify(orbit, bounds, traits), lobes: traits.lobes, spins: traits.spins, bounds }
+  Look {
+    shape: classify(orbit, bounds, traits),
+    lobes: traits.lobes,
+    spins: traits.spins,
+    tangle: path_length(points) / (pi * bounds.size()),
+    bounds,
+  }
+}
+
+fn path_length(points: [Point]) -> F64 {
+  var total = 0.0
+  for i in 1..points.size {
+    total += length(points[i].x - points[i - 1].x, points[i].y - points[i - 1].y)
+  }
+
+  total
 }
 
 // `dent` is the angle that the path bends against its usual way. `evenness` is its least distance

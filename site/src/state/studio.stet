@@ -5,6 +5,7 @@ import widgets/toasts
 import ../rules/design { Design, Ink, Layer, Origin, most_layers }
 import ../rules/lace { Lace, Order, Strand }
 import ../rules/ribbon { ThreadCount }
+import ../rules/shape { Look }
 import ../rules/track { Track, follow }
 import ../rules/worlds { Notch }
 
@@ -31,9 +32,9 @@ pub fn set_notch(to: Notch) {
 pub fn set_title(to: Str) { @saved.change(it => it.title = to) }
 
 // Puts a path in the print, or takes it out if it's there.
-pub fn toggle_layer(origin: Origin, name: Str) {
+pub fn toggle_layer(origin: Origin, look: Look) {
   if @design.layer(origin) is not none { return @saved.change(it => it.remove(origin)) }
-  add_layer(@design.new_layer(origin, name))
+  add_layer(@design.new_layer(origin, look))
 }
 
 fn add_layer(layer: Layer) {

@@ -68,7 +68,9 @@ test "removing and clearing can be undone" {
 
 test "a saved launch that doesn't close is never drawn" {
   var design = design_of([:ring])
-  _ = design.add(design.new_layer(Origin { notch: 99, seed: Sample.bean.seed() }, "Forged"))
+  _ = design.add(
+    design.new_layer(Origin { notch: 99, seed: Sample.bean.seed() }, Sample.bean.look())
+  )
   design.notch = 99
   tab = open_with(design)
   expect path_count(tab) == 1 and tab.is_visible("This saved path doesn't close.")

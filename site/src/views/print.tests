@@ -98,4 +98,8 @@ test "a card's path is glimpsed on the print while the pointer is on it" {
   expect color_near(tab, "#overlay", place.x, place.y).r > 150
   tab.hover("Moons")
   expect color_near(tab, "#overlay", place.x, place.y).a == 0
+
+  // Once it's picked, the glimpse mustn't cover the new layer.
+  tab.click("4 petals: 3 turns counterclockwise round Ember, 0 turns round Pearl")
+  expect color_near(tab, "#overlay", place.x, place.y).a == 0
 }

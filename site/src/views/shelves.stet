@@ -71,8 +71,11 @@ view Card(find: Frozen<Find>, origin: Origin) {
     aria-label="{find.look.name()}: {words.spoken_label(find.orbit)}"
     aria-pressed={@layer is not none}
     style.--ink={@layer?.ink.color}
-    on.click={studio.toggle_layer(origin, find.look.name())}
-    on.pointerenter={if not event.touch { stage.glimpse(find) }}
+    on.click={
+      stage.glimpse(none)
+      studio.toggle_layer(origin, find.look)
+    }
+    on.pointerenter={if not event.touch and @layer is none { stage.glimpse(find) }}
     on.pointerleave={stage.glimpse(none)}
   >
     <canvas on.mount={thumbnail.paint(element, find)}></canvas>

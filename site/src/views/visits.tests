@@ -21,7 +21,7 @@ pub fn open_with(design: Design) -> BrowserTab {
 pub fn design_of(samples: [Sample]) -> Design {
   var design = Design.blank(100)
   for sample in samples {
-    layer = design.new_layer(Origin { notch: 100, seed: sample.seed() }, sample.name)
+    layer = design.new_layer(Origin { notch: 100, seed: sample.seed() }, sample.look())
     _ = design.add(Layer { ..layer, threads: 1 })
   }
 
