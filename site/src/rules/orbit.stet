@@ -1,6 +1,6 @@
 // What it takes for a path to be called closed. Only `close` can make an Orbit, and the page draws,
 // labels and lists nothing but Orbits.
-import ./flight { Flight, Launch, Point, finish_of, fly }
+import ./flight { Flight, Launch, Point, finish_of, fly, records }
 import ./motion { State }
 import ./scout { scout }
 import ./winding { winding }
@@ -12,8 +12,6 @@ pub const tolerance = 1e-6
 // A launch, and the time after which it's expected back.
 pub data Seed { launch: Launch, period: F64 }
 
-pub const longest_period = 160.0
-
 pub type Orbit {
   pub readonly worlds: Worlds,
   pub readonly seed: Seed,
@@ -23,6 +21,8 @@ pub type Orbit {
 }
   // The record is of this launch, flown past these worlds for the whole period.
   claim @seed.period > 0.0 and identical(fly(@worlds, @seed.launch, @seed.period), some(@flight))
+  // Its points run from the launch to the finish, and leave out no part of the period.
+  claim records(@flight.points, @seed.launch, @flight.finish, @seed.period)
   // The moon is back, in both position and velocity, to within a millionth.
   claim length(@flight.finish.x - @seed.launch.x, @flight.finish.y) <= 0.000001
   claim length(@flight.finish.vx, @flight.finish.vy - @seed.launch.speed) <= 0.000001
@@ -42,7 +42,6 @@ pub fn close(worlds: Worlds, seed: Seed) -> Orbit? {
     identical(orbit.worlds, worlds) and identical(orbit.seed, seed)
   }
 
-  if not (0.0 < seed.period <= longest_period) { return none }
   flight = try fly(worlds, seed.launch, seed.period)
   if not (position_gap(seed.launch, flight.finish) <= tolerance) { return none }
   if not (velocity_gap(seed.launch, flight.finish) <= tolerance) { return none }
@@ -126,4 +125,13 @@ pub proof fn stays_outside(orbit: Orbit, index: Int, world: World) {
   claim length(point.x - world.x, point.y) > orbit.worlds.radius(world)
 
   prove is_clear(orbit.worlds, world, point, orbit.flight.points[index + 1])
+}
+
+// The harm that the tolerance is there to prevent: the line that's drawn has no gap between its
+// ends.
+pub proof fn ends_meet(orbit: Orbit) {
+  spec points = orbit.flight.points
+  spec first = points[0]
+  spec last = points[points.size - 1]
+  claim length(last.x - first.x, last.y) <= 0.000001 and first.y == 0.0
 }
