@@ -23,7 +23,12 @@ pub type Gallery {
   pub readonly finds: List<Frozen<Find>> = [],
 }
   // Every path was found for these masses, and starts at a speed in this range.
-  claim every find in @finds { belongs(find.orbit, @notch, @speeds) }
+  claim every find in @finds { find.orbit.worlds == Worlds.at(@notch) }
+  claim every find in @finds {
+    F64(@speeds.slowest) / 100.0
+      <= find.orbit.seed.launch.speed.abs()
+      <= F64(@speeds.fastest) / 100.0
+  }
 
 pub fn Gallery.new(notch: Notch, speeds: Speeds) -> Gallery { Gallery { notch, speeds } }
 
@@ -32,6 +37,9 @@ fn belongs(orbit: Orbit, notch: Notch, speeds: Speeds) -> Bool {
 }
 
 pub fn Gallery.add(edit self, take batch: Batch) {
+  claim @finds.size >= old @finds.size
+  claim every at in 0..old @finds.size { identical(@finds[at], (old @finds)[at]) }
+
   @spots_tried += 1
   @tally.add(batch.tally)
   for find in take batch.finds {

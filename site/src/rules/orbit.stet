@@ -24,17 +24,25 @@ pub type Orbit {
   // Its points run from the launch to the finish, and leave out no part of the period.
   claim records(@flight.points, @seed.launch, @flight.finish, @seed.period)
   // The moon is back, in both position and velocity, to within a millionth.
-  claim length(@flight.finish.x - @seed.launch.x, @flight.finish.y) <= 0.000001
-  claim length(@flight.finish.vx, @flight.finish.vy - @seed.launch.speed) <= 0.000001
-  // No stride is long enough to reach either world from where it begins.
-  claim every i in 1..@flight.points.size {
-    every world: World {
-      is_clear(@worlds, world, @flight.points[i - 1], @flight.points[i])
-    }
-  }
+  claim norm(@flight.finish.x - @seed.launch.x, @flight.finish.y) <= 0.000001
+  claim norm(@flight.finish.vx, @flight.finish.vy - @seed.launch.speed) <= 0.000001
+  // No stride is long enough to reach either world from where it begins. That includes the one from
+  // the last point back to the first, which is drawn too.
+  claim keeps_off(@flight.points, 0.0, @worlds.ember_radius)
+  claim keeps_off(@flight.points, 1.0, @worlds.pearl_radius)
   // The labels are this path's own.
   claim @ember_turns == winding(@flight.points, :ember)
   claim @pearl_turns == winding(@flight.points, :pearl)
+
+// The claims measure with these, and not with the code's helpers, so one slip can't change both.
+pub spec fn norm(x: F64, y: F64) -> F64 { (x * x + y * y).sqrt() }
+
+spec fn keeps_off(points: [Point], center: F64, radius: F64) -> Bool {
+  every i, from in points {
+    to = points[if i + 1 == points.size { 0 } else { i + 1 }]
+    norm(from.x - center, from.y) > radius + norm(to.x - from.x, to.y - from.y)
+  }
+}
 
 // Flies the whole path, and gives none unless it keeps every rule.
 pub fn close(worlds: Worlds, seed: Seed) -> Orbit? {
@@ -82,10 +90,11 @@ fn is_clear(worlds: Worlds, world: World, from: Point, to: Point) -> Bool {
 }
 
 fn hits(worlds: Worlds, world: World, points: [Point]) -> Bool {
-  claim result == any i in 1..points.size { not is_clear(worlds, world, points[i - 1], points[i]) }
+  claim result == not keeps_off(points, world.x, worlds.radius(world))
 
-  for i in 1..points.size {
-    if not is_clear(worlds, world, points[i - 1], points[i]) { return true }
+  for i, from in points {
+    to = points[if i + 1 == points.size { 0 } else { i + 1 }]
+    if not is_clear(worlds, world, from, to) { return true }
   }
 
   false
@@ -116,15 +125,14 @@ fn repeats_itself(worlds: Worlds, seed: Seed) -> Bool {
   report.crossings.any(crossing => crossing.drift.abs() < 1e-4)
 }
 
-// The harm that the rule about strides is there to prevent: the moon never sets out on one from
-// inside a world, or from its surface.
-pub proof fn stays_outside(orbit: Orbit, index: Int, world: World) {
-  require 0 <= index < orbit.flight.points.size - 1
+// The harm that the rule about strides is there to prevent: no point that's drawn is inside a
+// world, or on its surface.
+pub proof fn stays_outside(orbit: Orbit, index: Int) {
+  require 0 <= index < orbit.flight.points.size
 
   spec point = orbit.flight.points[index]
-  claim length(point.x - world.x, point.y) > orbit.worlds.radius(world)
-
-  prove is_clear(orbit.worlds, world, point, orbit.flight.points[index + 1])
+  claim norm(point.x - 0.0, point.y) > orbit.worlds.ember_radius
+  claim norm(point.x - 1.0, point.y) > orbit.worlds.pearl_radius
 }
 
 // The harm that the tolerance is there to prevent: the line that's drawn has no gap between its
@@ -133,5 +141,5 @@ pub proof fn ends_meet(orbit: Orbit) {
   spec points = orbit.flight.points
   spec first = points[0]
   spec last = points[points.size - 1]
-  claim length(last.x - first.x, last.y) <= 0.000001 and first.y == 0.0
+  claim norm(last.x - first.x, last.y) <= 0.000001 and first.y == 0.0
 }

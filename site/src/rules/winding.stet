@@ -7,14 +7,18 @@ import ./worlds { World }
 // Each turn crosses the line through the worlds once on the world's right, so no angles are needed,
 // and nothing is rounded to get a whole number.
 pub fn winding(points: [Point], world: World) -> Int {
+  claim result == crossings(points, world, :right)
+
   // Going round means passing on both sides. Counting on the left instead gives the same number.
-  claim result == -left_crossings(points, world)
+  claim result == -crossings(points, world, :left)
 
   var turns = 0
   for i, from in points {
+    invariant turns == range_list(0, i).sum(j => crossing(points, j, world, :right))
+
     // The crossings so far, on both sides, add up to the change of side since the first point.
     invariant if points.size > 0 {
-      turns + range_list(0, i).sum(j => left_crossing(points, j, world))
+      turns + range_list(0, i).sum(j => crossing(points, j, world, :left))
         == rise(points[0], points[if i == points.size { 0 } else { i }])
     }
 
@@ -42,12 +46,19 @@ fn passes_right(from: Point, to: Point, world: World) -> Bool {
   from.x + (to.x - from.x) * (from.y / (from.y - to.y)) > world.x
 }
 
-spec fn left_crossings(points: [Point], world: World) -> Int {
-  range_list(0, points.size).sum(i => left_crossing(points, i, world))
+// What's below says what a crossing is without the helpers above, so one slip can't change both.
+type Hand = left | right
+
+spec fn crossings(points: [Point], world: World, hand: Hand) -> Int {
+  range_list(0, points.size).sum(i => crossing(points, i, world, hand))
 }
 
-spec fn left_crossing(points: [Point], index: Int, world: World) -> Int {
+// 1 if this stride goes up across the line on that hand of the world, and -1 if it goes down.
+spec fn crossing(points: [Point], index: Int, world: World, hand: Hand) -> Int {
   if index < 0 or index >= points.size { return 0 }
   (from, to) = (points[index], points[if index + 1 == points.size { 0 } else { index + 1 }])
-  if passes_right(from, to, world) { 0 } else { rise(from, to) }
+  if (from.y > 0.0) == (to.y > 0.0) { return 0 }
+  place = from.x + (to.x - from.x) * (from.y / (from.y - to.y))
+  if (place > world.x) != (hand == :right) { return 0 }
+  if to.y > 0.0 { 1 } else { -1 }
 }
