@@ -1,7 +1,8 @@
-import ./flight { Launch }
+import ./flight { Launch, Point }
 import ./model { expect_true_to_its_label, fly_slowly }
 import ./refine { Nudge }
 import ./samples { Sample }
+import ./search { Speeds, search_spot }
 import ./shape { Bounds }
 
 test "at every notch of its track, a path closes, winds as it did, and has hardly moved" {
@@ -51,4 +52,77 @@ test "a small path round Pearl keeps to the speed that suits it, over the whole 
 
 test "a seed that doesn't close at its own notch has no track" {
   expect follow(101, Sample.bean.seed()) is none
+}
+
+fn seed_of(x: F64, speed: F64, period: F64) -> Seed { Seed { launch: Launch { x, speed }, period } }
+
+fn orbit_on(track: Track, notch: Notch) -> Orbit {
+  close(Worlds.at(notch), track.at(notch) else panic("the track doesn't reach {notch}"))
+    else panic("it doesn't close at {notch}")
+}
+
+// How far a path moves from this notch to the next. Every 10th point is tried against all others.
+fn move_after(track: Track, notch: Notch) -> F64 {
+  (a, b) = (orbit_on(track, notch).flight.points, orbit_on(track, notch + 1).flight.points)
+  max(farthest_from(a, b), farthest_from(b, a))
+}
+
+fn farthest_from(points: [Point], others: [Point]) -> F64 {
+  var farthest = 0.0
+  for i in 0..points.size by 10 {
+    gaps = others.map(it => (it.x - points[i].x).powi(2) + (it.y - points[i].y).powi(2))
+    farthest = max(farthest, gaps.min() else 9.0)
+  }
+
+  farthest.sqrt()
+}
+
+// These cards for the Earth and the Moon each once leapt to another path, by 0.31 to 0.75.
+table Leaper | x: F64         | speed: F64           | period: F64        | notch: Notch {
+  ring       | -1.45          | 0.5580004374069453   | 32.06440852217548  | 214
+  wreath     | -1.06          | -0.07566453884628423 | 35.666044379178906 | 284
+  going_down | -1.06          | 0.11071330637333784  | 57.63746774360017  | 99
+  going_up   | -1.03639320226 | 0.1595207608298344   | 73.34470368967217  | 100
+  far_along  | -1.07458980339 | -0.04462626498249657 | 60.208418848751876 | 240
+  longest    | 1.48951216271  | -0.7143748755971986  | 123.19109370187209 | 124
+}
+
+test "where another path's launch is a hair away, a path goes on, and keeps to its own shape" {
+  set_time_limit(120s)
+  it = each(Leaper.all)
+  track = follow(100, seed_of(it.x, it.speed, it.period)) else panic("a card closes")
+  for notch in it.notch - 3..=it.notch { expect move_after(track, notch) < 0.07 }
+}
+
+test "the paths of a search can be followed a long way, and move little between notches" {
+  set_time_limit(120s)
+  home = each(100, 300)
+  var moves = List<F64>()
+  for orbit in search_spot(Worlds.at(home), 0, Speeds { slowest: 0, fastest: 200 }).orbits {
+    track = follow(home, orbit.seed) else panic("it has just closed")
+    for notch in track.first..track.last() by 20 { moves.push(move_after(track, notch)) }
+  }
+
+  // Each move that's measured stands for 20 notches.
+  expect moves.size >= 60 and moves.all(move => move < 0.05)
+}
+
+test "a step that needs a large correction is taken as shorter ones" {
+  walker = Walker { orbit: Sample.ring.orbit() }
+  expect walker.step_to(Worlds.at(110)) is not none
+  expect walker.step_to(Worlds.at(140)) is none
+
+  // It's only the correction that's too large.
+  there = walker.walk_to(Worlds.at(140))?.orbit else panic("the ring goes on")
+  expect shift(walker.orbit, there) < 0.05 and there.seed.period.is_near(Sample.ring.period, 0.019)
+}
+
+test "a path that's too small for its moves to count doesn't leap in its period" {
+  set_time_limit(120s)
+  track = follow(200, seed_of(1.1207879229468978, 1.0884623321512272, 3.2823215414385762))
+    else panic("a card closes")
+  expect track.first == 0 and track.last() == last_notch
+  for i in 1..track.seeds.size {
+    expect (track.seeds[i].period / track.seeds[i - 1].period).is_near(1.0, 0.025)
+  }
 }

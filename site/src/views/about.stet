@@ -33,8 +33,8 @@ pub view About() {
         <dt>"The dial"</dt>
         <dd>
           "It shares the mass between the worlds, since only their ratio shapes a path. Each "
-          "layer's colored arc shows how far its path can be followed before it hits a world or "
-          "stops closing. Turn back, and it returns."
+          "layer's colored arc shows how far its path can be followed before it hits a world, "
+          "stops closing or would leap to another shape. Turn back, and it returns."
         </dd>
         <dt>"Threads"</dt>
         <dd>
