@@ -67,10 +67,20 @@ pub fn Design.add(edit self, layer: Layer) -> Bool {
 }
 
 pub fn Design.remove(edit self, origin: Origin) {
+  claim identical(@layers, (old @layers).filter(it => it.origin != origin))
+
   if @layers.find_where(it => it.origin == origin) is some(at) { _ = @layers.remove(at) }
 }
 
 pub fn Design.restyle(edit self, origin: Origin, ink: Ink, threads: ThreadCount) {
+  claim @layers.size == old @layers.size
+  claim every i, layer in old @layers {
+    identical(
+      @layers[i],
+      if layer.origin == origin { Layer { ..layer, ink, threads } } else { layer },
+    )
+  }
+
   at = @layers.find_where(it => it.origin == origin) else return
   @layers[at].ink = ink
   @layers[at].threads = threads

@@ -41,3 +41,16 @@ test "an intricate path begins with fewer threads" {
   expect Design.blank(100).new_layer(origin(100), Sample.bean.look()).threads == 7
   expect Design.blank(100).new_layer(origin(100), Sample.seven_petals.look()).threads == 3
 }
+
+fn reads_back(layers: [Layer]) -> Bool {
+  texts = layers.map(layer => json.encode(Design { title: "", notch: 100, layers: [layer] }))
+  inner = texts.map(text => text[(text.find('[') else 0) + 1..text.size - 2].utf8_lossy())
+  json.try_decode<Design>(`{"title":"","notch":100,"layers":[` + inner.join(",") + "]}") is not none
+}
+
+test "saved text with a ninth layer, or with a path twice, isn't a design" {
+  layers = List.filled_by(9, notch => Layer { ..starter_layers[0], origin: origin(notch) })
+  expect reads_back(layers[..8])
+  expect not reads_back(layers)
+  expect not reads_back([layers[0], layers[1], Layer { ..layers[0], ink: :mint }])
+}

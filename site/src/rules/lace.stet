@@ -1,6 +1,6 @@
 // The paths of a print, all woven for one setting of the dial.
 import ./design { Origin }
-import ./orbit { Seed }
+import ./orbit { Seed, close }
 import ./ribbon { Ribbon, ThreadCount, weave }
 import ./shape { Bounds, Look }
 import ./worlds { Notch, Worlds }
@@ -9,7 +9,14 @@ import ./worlds { Notch, Worlds }
 pub data Order { origin: Origin, seed: Seed, threads: ThreadCount }
 
 // `look` is the middle thread's, and `bounds` holds them all.
-pub data Strand { order: Order, ribbon: Ribbon, look: Look, bounds: Bounds }
+pub type Strand {
+  pub readonly order: Order,
+  pub readonly ribbon: Ribbon,
+  pub readonly look: Look,
+  pub readonly bounds: Bounds,
+}
+  // It's the path that was ordered, with no more threads than were asked for.
+  claim identical(@ribbon.middle.seed, @order.seed) and @ribbon.sides.size < @order.threads
 
 pub type Lace { pub readonly notch: Notch, pub readonly strands: List<Frozen<Strand>> = [] }
   // While the dial turns, paths for one pair of masses are never shown with another's worlds.
@@ -19,6 +26,11 @@ pub fn Lace.new(notch: Notch) -> Lace { Lace { notch } }
 
 // This is the slow part. It gives none if the order's launch doesn't close at this notch.
 pub fn Strand.weave(notch: Notch, order: Order) -> Strand? {
+  claim (result is none) == (close(Worlds.at(notch), order.seed) is none)
+  claim if result is some(strand) {
+    identical(strand.order, order) and identical(strand.ribbon.middle.worlds, Worlds.at(notch))
+  }
+
   ribbon = try weave(Worlds.at(notch), order.seed, order.threads)
   look = Look.of(ribbon.middle)
   var bounds = look.bounds
@@ -27,10 +39,18 @@ pub fn Strand.weave(notch: Notch, order: Order) -> Strand? {
 }
 
 pub fn Lace.add(edit self, strand: Frozen<Strand>) {
+  claim @notch == old @notch
+  claim if strand.ribbon.middle.worlds == Worlds.at(@notch) {
+    identical(@strands, old @strands + [strand])
+  }
+
   if strand.ribbon.middle.worlds == Worlds.at(@notch) { @strands.push(strand) }
 }
 
 pub fn Lace.strand(self, origin: Origin) -> Frozen<Strand>? {
+  claim (result is none) == every strand in @strands { strand.order.origin != origin }
+  claim if result is some(strand) { strand.order.origin == origin }
+
   @strands.first_where(it => it.order.origin == origin)
 }
 

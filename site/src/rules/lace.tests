@@ -26,3 +26,8 @@ test "the bounds take in both worlds, and the outermost thread" {
     and bounds.right == 1.1
   expect lace.strand(order(:ring).origin) is not none and lace.strand(order(:bean).origin) is none
 }
+
+test "a strand is named for its own path, and has all the threads that were ordered" {
+  sample = each(Sample.bean, Sample.four_petals)
+  expect strand(sample).look == sample.look() and strand(sample).ribbon.thread_count() == 5
+}

@@ -88,3 +88,8 @@ test "a path that only closes thanks to its rounding isn't called closed" {
   expect not hits(worlds, :ember, flight.points) and not hits(worlds, :pearl, flight.points)
   expect close(worlds, Seed { launch, period: 34.801907933560685 }) is none
 }
+
+test "a path that strays out of the picture is discarded" {
+  expect close(lone, circle(2.85)) is not none
+  expect close(lone, circle(2.95)) is none
+}

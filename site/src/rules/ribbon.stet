@@ -29,6 +29,8 @@ pub fn weave(worlds: Worlds, seed: Seed, count: ThreadCount) -> Ribbon? {
     identical(ribbon.middle.worlds, worlds) and ribbon.sides.size < count
   }
 
+  claim if result is some(ribbon) { identical(ribbon.middle.seed, seed) }
+
   middle = try close(worlds, seed)
   gap = spacing * Bounds.of(middle.flight.points).size().sqrt()
   var sides = List<Orbit>()

@@ -3,6 +3,9 @@ import ./samples { Sample }
 expect label(Sample.four_petals.orbit()) == "Ember 3↺ · Pearl 0"
 expect label(Sample.wreath.orbit()) == "Ember 1↻ · Pearl 2↻"
 
+expect [-24, -1, 0, 1, 130].map(count => turns(count)) == ["24↻", "1↻", "0", "1↺", "130↺"]
+expect spoken_turns(-24) == "24 turns clockwise"
+
 expect spoken_label(Sample.eight.orbit())
   == "1 turn counterclockwise round Ember, 1 turn clockwise round Pearl"
 
