@@ -23,6 +23,13 @@ pub data Inked { strand: Frozen<Strand>, color: Text }
 
 // A strand whose layer has just been removed is left out.
 pub fn inked(design: Design, lace: Lace) -> List<Inked> {
+  claim result.size == design.layers.count(layer => lace.strand(layer.origin) is not none)
+  claim every it in result {
+    any layer in design.layers {
+      layer.origin == it.strand.order.origin and it.color == layer.ink.color
+    }
+  }
+
   design.layers.filter_map(layer => Inked {
     strand: try lace.strand(layer.origin),
     color: layer.ink.color,
@@ -30,6 +37,18 @@ pub fn inked(design: Design, lace: Lace) -> List<Inked> {
 }
 
 pub fn paint(canvas: HTMLCanvasElement, pixels_wide: F64, design: Design, lace: Lace) {
+  claim before paint_caption(_, title, masses) {
+    title == design.title and masses == words.masses(lace.notch)
+  }
+
+  claim before paint_world(_, _, worlds, _) { identical(worlds, Worlds.at(lace.notch)) }
+  claim before paint_legend(_, strands) { identical(strands, inked(design, lace)) }
+  claim after prepare(_, _, _, _) returned some(_) {
+    paint_caption called and paint_legend called and paint_lace called
+  }
+
+  claim before paint_lace(_, _, strands) { identical(strands, inked(design, lace)) }
+
   pen = prepare(canvas, pixels_wide, pixels_wide * height / width, width) else return
   camera = camera_for(lace)
   strands = inked(design, lace)
@@ -38,7 +57,7 @@ pub fn paint(canvas: HTMLCanvasElement, pixels_wide: F64, design: Design, lace: 
   // From here on, light adds up, so the order of the layers makes no difference. It adds more and
   // more slowly, so that a crowded place doesn't burn out to white.
   pen.global_composite_operation = :screen
-  for it in strands { paint_strand(pen, camera, it, width / pixels_wide) }
+  paint_lace(pen, camera, strands, width / pixels_wide)
   add_bloom(pen)
   paint_sky(pen, camera, Worlds.at(lace.notch))
   for world in World.all { paint_world(pen, camera, Worlds.at(lace.notch), world) }
@@ -48,7 +67,22 @@ pub fn paint(canvas: HTMLCanvasElement, pixels_wide: F64, design: Design, lace: 
   paint_legend(pen, strands)
 }
 
+fn paint_lace(pen: Pen, camera: Camera, strands: [Inked], pixel: F64) {
+  claim paint_strand.calls.size == strands.size
+  claim before paint_strand(_, _, it) { identical(strands.get(paint_strand.calls.size), some(it)) }
+
+  for it in strands { paint_strand(pen, camera, it, pixel) }
+}
+
 fn paint_strand(pen: Pen, camera: Camera, it: Inked, pixel: F64) {
+  claim trace_orbit.calls.size == 1 + it.strand.ribbon.sides.size
+  claim before trace_orbit(_, _, orbit) {
+    identical(
+      orbit,
+      it.strand.ribbon.sides.get(trace_orbit.calls.size) else it.strand.ribbon.middle,
+    )
+  }
+
   ribbon = it.strand.ribbon
   pen.stroke_style = it.color
   pen.line_width = max(0.8, 0.7 * pixel)
@@ -119,24 +153,27 @@ fn paint_world(pen: Pen, camera: Camera, worlds: Worlds, world: World) {
 }
 
 fn paint_caption(pen: Pen, title: Str, masses: Str) {
+  claim write.calls.size == 3
+  claim before write(_, text) { [title, masses, promise].get(write.calls.size) == text }
+
   pen.text_align = :center
-  pen.fill_style = "#f3ecdd"
   pen.font = "italic 46px {serif}"
-  pen.fill_text(title, 500, 1030, max_width: 860)
-  pen.fill_style = "#aab2d5"
+  write(pen, title, 500.0, 1030.0, "#f3ecdd")
   pen.font = "19px {sans}"
-  pen.fill_text(masses, 500, 1068)
-  pen.fill_style = "#7f88ad"
+  write(pen, masses, 500.0, 1068.0, "#aab2d5")
   pen.font = "15px {sans}"
-  pen.fill_text(
-    "Every thread returns to within one millionth, in both position and velocity.",
-    500,
-    1222,
-  )
+  write(pen, promise, 500.0, 1222.0, "#7f88ad")
 }
+
+const promise = "Every thread returns to within one millionth, in both position and velocity."
 
 // Up to four lines go in one column, and more go in two.
 fn paint_legend(pen: Pen, strands: [Inked]) {
+  claim paint_legend_line.calls.size == strands.size
+  claim before paint_legend_line(_, it) {
+    identical(strands.get(paint_legend_line.calls.size), some(it))
+  }
+
   rows = if strands.size <= 4 { strands.size } else { strands.size.ceil_div(2) }
   pen.font = "17px {sans}"
   pen.text_align = :left
@@ -144,14 +181,33 @@ fn paint_legend(pen: Pen, strands: [Inked]) {
   for i, it in strands {
     x = if strands.size <= 4 { 345.0 } else { 140.0 + 400.0 * F64(i / rows) }
     y = 1153.0 + 25.0 * (F64(i % rows) - F64(rows - 1) / 2.0)
-    pen.stroke_style = it.color
-    pen.begin_path()
-    pen.move_to(x, y - 6.0)
-    pen.line_to(x + 22.0, y - 6.0)
-    pen.stroke()
-    pen.fill_style = "#dfe3f5"
-    pen.fill_text(it.strand.look.name(), x + 36.0, y)
-    pen.fill_style = "#aab2d5"
-    pen.fill_text(words.label(it.strand.ribbon.middle), x + 146.0, y)
+    paint_legend_line(pen, it, x, y)
   }
+}
+
+fn paint_legend_line(pen: Pen, it: Inked, x: F64, y: F64) {
+  claim write.calls.size == 2
+  claim before write(_, text) {
+    text
+      == if write.calls.size == 0 {
+        it.strand.look.name()
+      } else {
+        words.label(it.strand.ribbon.middle)
+      }
+  }
+
+  pen.stroke_style = it.color
+  pen.begin_path()
+  pen.move_to(x, y - 6.0)
+  pen.line_to(x + 22.0, y - 6.0)
+  pen.stroke()
+  write(pen, it.strand.look.name(), x + 36.0, y, "#dfe3f5")
+  write(pen, words.label(it.strand.ribbon.middle), x + 146.0, y, "#aab2d5")
+}
+
+// All of the print's words go through here, so that claims can say what they are. Text that's too
+// long for the print is squeezed.
+fn write(pen: Pen, text: Str, x: F64, y: F64, color: Str) {
+  pen.fill_style = color
+  pen.fill_text(text, x, y, max_width: 860)
 }
