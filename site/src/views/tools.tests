@@ -1,5 +1,5 @@
-import test_tabs { becomes_true, wait }
-import ./visits { design_of, open_with }
+import test_tabs { wait }
+import ./visits { design_of, download_file, open_with }
 
 with test_tabs
 
@@ -11,16 +11,12 @@ test "the download is the print at full size, named for its title" {
   expect tab.value("Title of the print") == "For Ada"
 
   // The lace isn't woven yet, so the download has to wait for it.
-  tab.click("Download")
-  expect becomes_true(1s, () => tab.downloads().size == 1)
-  file = tab.downloads()[0]
+  file = download_file(tab)
   expect file.name == "for-ada.png" and file.body[1..4] == "PNG".bytes
   expect (file.body.be32(16), file.body.be32(20)) == (some(2400), some(3000))
 
   wait(100ms)
-  tab.click("Download")
-  expect becomes_true(1s, () => tab.downloads().size == 2)
-  expect tab.downloads()[1].body == file.body
+  expect download_file(tab).body == file.body and tab.downloads().size == 2
 }
 
 test "an empty print can't be downloaded" {

@@ -1,6 +1,6 @@
 // Ways for page tests to begin.
 import json
-import test_tabs { BrowserTab, css, open_blank_tab, wait }
+import test_tabs { BrowserTab, TestFile, css, open_blank_tab, wait }
 import ../rules/design { Design, Layer, Origin }
 import ../rules/samples { Sample }
 
@@ -32,4 +32,17 @@ pub fn design_of(samples: [Sample]) -> Design {
 pub fn path_count(tab: BrowserTab) -> Int {
   tab.name_of(css("#print")).split(' ').list()[3].to_int()
     else panic("the print's name has changed")
+}
+
+// The browser packs the picture in real time, which a long wait on the page's clock would skip. So
+// this takes many short ones.
+pub fn download_file(tab: BrowserTab) -> TestFile {
+  before = tab.downloads().size
+  tab.click("Download")
+  for _ in 0..5000 {
+    if tab.downloads().get(before) is some(file) { return file }
+    wait(10ms)
+  }
+
+  panic("nothing was downloaded")
 }

@@ -1,0 +1,197 @@
+// These read the pixels of the downloaded print, which has 2.4 for each unit of its layout.
+import json
+import test_tabs { BoundingBox, BrowserTab, TestColor, css, wait }
+import ./picture { Picture }
+import ./visits { design_of, download_file, open_with }
+import ../rules/design { Design }
+import ../rules/model { fly_slowly }
+import ../rules/orbit { Orbit }
+import ../rules/ribbon { weave }
+import ../rules/samples { Sample }
+import ../rules/track { follow }
+import ../rules/worlds { Worlds }
+
+with test_tabs
+
+fn download(tab: BrowserTab) -> Picture { Picture.from_png(download_file(tab).body) }
+
+fn print_of(tab: BrowserTab, design: Design) -> Picture {
+  tab.store(:local, "design", json.encode(design))
+  wait(100ms)
+  download(tab)
+}
+
+fn brightness(color: TestColor) -> Int { color.r + color.g + color.b }
+
+// The brightest of the four pixels that are nearest to a place.
+fn color_near(picture: Picture, x: F64, y: F64) -> TestColor {
+  colors = [(-0.5, -0.5), (0.5, -0.5), (-0.5, 0.5), (0.5, 0.5)].map(
+    ((dx, dy)) => picture.color_at(Int(x + dx), Int(y + dy))
+  )
+  colors.max_by(brightness) else TestColor {}
+}
+
+// Where the plain model has the moon, at this part of its lap.
+fn place_on(orbit: Orbit, part: F64) -> (F64, F64) {
+  finish =
+    fly_slowly(orbit.worlds.share, orbit.seed.launch.state(), part * orbit.seed.period).finish
+  (finish.x, finish.y)
+}
+
+// A ribbon's threads, in order across it.
+fn threads_of(sample: Sample, notch: Int, count: Int) -> List<Orbit> {
+  seed = follow(100, sample.seed())?.at(notch) else panic("the sample goes this far")
+  ribbon = weave(Worlds.at(notch), seed, count) else panic("it closes")
+  (ribbon.sides + [ribbon.middle]).sorted_by(thread => thread.seed.launch.x)
+}
+
+test "every thread is in the download, at the dial's masses, with darkness between them" {
+  set_time_limit(120s)
+  notch = each(100, 200)
+  var design = design_of([:ring])
+  design.restyle(design.layers[0].origin, :gold, 5)
+  design.notch = notch
+  picture = download(open_with(design))
+
+  // The picture spans from the outermost thread's launch to 1.1, over 860 units.
+  threads = threads_of(:ring, notch, 5)
+  left = threads[0].seed.launch.x
+  scale = 2.4 * 860.0 / (1.1 - left)
+  expect threads.size == 5
+  for part in [0.1, 0.35, 0.6, 0.85] {
+    places = threads
+      .map(thread => place_on(thread, part))
+      .map(((x, y)) => (2.4 * 70.0 + (x - left) * scale, 2.4 * 510.0 - y * scale))
+    for i, (x, y) in places {
+      thread = color_near(picture, x, y)
+      expect thread.r > 110 and thread.r > thread.b + 30
+      (next_x, next_y) = places.get(i + 1) else break
+      expect color_near(picture, (x + next_x) / 2.0, (y + next_y) / 2.0).r < 70
+    }
+  }
+}
+
+test "each layer is in the download, in its own color, even one that was picked a moment ago" {
+  set_time_limit(120s)
+  tab = open_with(design_of([:ring]))
+  tab.store(:local, "design", json.encode(design_of([:ring, :four_petals])))
+  picture = download(tab)
+
+  // Both set out from -0.575, so the picture spans from there to 1.1.
+  scale = 2.4 * 860.0 / 1.675
+  for part in [0.1, 0.4, 0.9] {
+    colors = [Sample.ring, Sample.four_petals]
+      .map(sample => place_on(sample.orbit(), part))
+      .map(
+        ((x, y)) => color_near(picture, 2.4 * 70.0 + (x + 0.575) * scale, 2.4 * 510.0 - y * scale)
+      )
+    expect colors[0].r > 240 and colors[0].b < 130
+    expect colors[1].b > 240 and colors[1].r < 130
+  }
+}
+
+// Words are compared as pixels, since fonts differ from one machine to the next.
+fn patch(picture: Picture, left: Int, top: Int, width: Int, height: Int) -> List<Int> {
+  List.filled_by(width * height, i => picture.color_at(left + i % width, top + i / width).g)
+}
+
+// The sky behind two patches may differ a little.
+fn reads_like(a: [Int], b: [Int]) -> Bool {
+  expect a.any(light => light > 150) and b.any(light => light > 150)
+  every i in 0..a.size { (a[i] - b[i]).abs() < 20 }
+}
+
+// A line of the legend begins with a dash of color at `x`, and its words stand on `y`.
+fn name_at(picture: Picture, x: Int, y: Int) -> List<Int> {
+  patch(picture, x + 80, y - 44, 250, 58)
+}
+
+fn label_at(picture: Picture, x: Int, y: Int) -> List<Int> {
+  patch(picture, x + 340, y - 44, 550, 58)
+}
+
+fn dash_at(picture: Picture, x: Int, y: Int) -> Text {
+  color = picture.color_at(x + 25, y - 14)
+  "#{color.r.hex(2)}{color.g.hex(2)}{color.b.hex(2)}"
+}
+
+test "each line of the legend reads as its layer's does alone, and like no other" {
+  set_time_limit(120s)
+  samples: List<Sample> = [:four_petals, :seven_petals, :wreath, :eight, :horseshoe]
+  tab = open_with(design_of([]))
+  alone = samples.map(sample => print_of(tab, design_of([sample])))
+  for places in [
+    [(828, 2737), (828, 2797)][..],
+    [(336, 2707), (336, 2767), (336, 2827), (1296, 2707), (1296, 2767)][..],
+  ] {
+    design = design_of(samples[..places.size])
+    picture = print_of(tab, design)
+    for i, (x, y) in places {
+      expect dash_at(picture, x, y) == design.layers[i].ink.color
+      for j, single in alone {
+        expect reads_like(name_at(picture, x, y), name_at(single, 828, 2767)) == (i == j)
+        expect reads_like(label_at(picture, x, y), label_at(single, 828, 2767)) == (i == j)
+      }
+    }
+  }
+}
+
+fn title_of(picture: Picture) -> List<Int> { patch(picture, 100, 2380, 2200, 120) }
+fn masses_of(picture: Picture) -> List<Int> { patch(picture, 100, 2520, 2200, 60) }
+
+test "the caption follows the dial and the title, each apart from the other" {
+  set_time_limit(120s)
+  tab = open_with(design_of([:ring]))
+  var prints: List<Picture> = [download(tab)]
+  for key in ["right", "end"] {
+    tab.press_in("Mass dial", key)
+    latest = download(tab)
+    expect prints.all(earlier => not reads_like(masses_of(earlier), masses_of(latest)))
+    expect reads_like(title_of(prints[0]), title_of(latest))
+    prints.push(latest)
+  }
+
+  tab.type("Title of the print", "For Ada")
+  titled = download(tab)
+  expect not reads_like(title_of(prints[2]), title_of(titled))
+  expect reads_like(masses_of(prints[2]), masses_of(titled))
+}
+
+fn on_screen(tab: BrowserTab, box: BoundingBox, x: Int, y: Int) -> TestColor {
+  (across, down) = ((F64(x) + 0.5) / 2400.0, (F64(y) + 0.5) / 3000.0)
+  tab.color_at(css("#print"), across * box.width, down * box.height)
+}
+
+test "the print on the screen is the one that's downloaded" {
+  set_time_limit(120s)
+  tab = open_with(design_of([:ring, :four_petals]))
+
+  // On a screen this sharp, the two have the same pixels.
+  box = tab.bounding_box(css("#print"))
+  tab.resize(1440, 900, pixel_ratio: 2400.0 / box.width.round())
+  tab.reload()
+  wait(100ms)
+  tab.type("Threads of Ring", "5")
+  tab.click("Pluto & Charon")
+  wait(100ms)
+  tab.type("Title of the print", "For Ada")
+  picture = download(tab)
+
+  // This crosses the ring's threads.
+  for x in 160..260 {
+    expect on_screen(tab, box, x, 1224) == picture.color_at(x, 1224)
+  }
+
+  expect patch(picture, 160, 1224, 100, 1).any(light => light > 150)
+
+  // These cross the title, the masses and both lines of the legend. The browser hints letters
+  // differently on a canvas that's in the page, which moves an edge by less than a pixel.
+  for (y, from) in [(2450, 1050), (2550, 900), (2725, 900), (2725, 1170), (2785, 1170)] {
+    expect patch(picture, from, y, 300, 1).any(light => light > 150)
+    for x in from..from + 300 by 3 {
+      around = patch(picture, x - 1, y - 1, 3, 3)
+      light = on_screen(tab, box, x, y).g
+      expect around.any(it => it <= light) and around.any(it => it >= light)
+    }
+  }
+}
