@@ -103,3 +103,20 @@ test "a card's path is glimpsed on the print while the pointer is on it" {
   tab.click("4 petals: 3 turns counterclockwise round Ember, 0 turns round Pearl")
   expect color_near(tab, "#overlay", place.x, place.y).a == 0
 }
+
+test "a card for the masses that the dial has left isn't glimpsed on the print" {
+  set_time_limit(120s)
+  tab = open_with(design_of([:ring]))
+  tab.type("Slowest launch", "35")
+  tab.type("Fastest launch", "45")
+  wait(500ms)
+  tab.hover("4 petals: 3 turns counterclockwise round Ember, 0 turns round Pearl")
+  place = fly_slowly(0.01215, Sample.four_petals.seed().launch.state(), 1.0).finish
+  expect color_near(tab, "#overlay", place.x, place.y).r > 150
+
+  // The old cards stay up for 400 ms.
+  tab.press_in("Mass dial", "right")
+  wait(100ms)
+  tab.hover("4 petals: 3 turns counterclockwise round Ember, 0 turns round Pearl")
+  expect color_near(tab, "#overlay", place.x, place.y).a == 0
+}

@@ -35,11 +35,23 @@ pub view Tools() {
 action download() {
   skip if running
 
+  claim before poster.paint(_, _, chosen, woven) { not poster.inked(chosen, woven).is_empty() }
+
   // A layer that was picked a moment ago belongs in the file too.
   await until studio.is_complete or studio.has_lost_workers
+  (design, lace) = (studio.design, studio.lace)
+
+  // Every layer may be lost at these masses.
+  if poster.inked(design, lace).is_empty() {
+    return toasts.show(
+      "The print has no paths in it, so there's nothing to download.",
+      kind: :warning,
+    )
+  }
+
   canvas = document.create_element("canvas")
-  poster.paint(canvas, download_width, studio.design, studio.lace)
-  name = words.file_name(studio.design.title)
+  poster.paint(canvas, download_width, design, lace)
+  name = words.file_name(design.title)
   picture = await canvas.blob("image/png")
     else return toasts.show("This browser couldn't make the picture.", kind: :error)
 

@@ -22,3 +22,17 @@ test "the download is the print at full size, named for its title" {
 test "an empty print can't be downloaded" {
   expect open_with(design_of([])).is_disabled("Download")
 }
+
+test "a print whose layers are all lost at these masses isn't downloaded, and the page says why" {
+  set_time_limit(120s)
+  tab = open_with(design_of([:eight]))
+  notice = "The print has no paths in it, so there's nothing to download."
+  tab.click("Twins")
+  tab.click("Download")
+  wait(100ms)
+  expect tab.is_visible(notice)
+
+  tab.click("Earth & Moon")
+  _ = download_file(tab)
+  expect tab.downloads().size == 1
+}
