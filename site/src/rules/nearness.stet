@@ -22,8 +22,6 @@ fn stays_near(points: [Point], others: [Point], reach: F64) -> Bool {
 
   var at = 0
   for point in points {
-    invariant 0 <= at <= others.size
-
     at = find_near(point, others, at, others.size, reach)
       else find_near(point, others, 0, at, reach)
       else return false

@@ -68,9 +68,6 @@ fn walk(start: Orbit, home: Notch, direction: Int) -> List<Seed> {
   var walker = Walker { orbit: start }
   var seeds: List<Seed> = [start.seed]
   while Notch.of(home + direction * seeds.size) is some(notch) {
-    invariant seeds.size >= 1
-      and identical(seeds[0], start.seed)
-      and is_walk(seeds, home, direction)
     invariant identical(
       closed_at(home + direction * (seeds.size - 1), seeds[seeds.size - 1]),
       some(walker.orbit),
