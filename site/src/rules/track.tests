@@ -126,3 +126,12 @@ test "a path that's too small for its moves to count doesn't leap in its period"
     expect (track.seeds[i].period / track.seeds[i - 1].period).is_near(1.0, 0.025)
   }
 }
+
+test "a change of shape is a leap, even with the same label" {
+  ring = Sample.ring.orbit()
+  near = Walker { orbit: ring }.walk_to(Worlds.at(101))?.orbit else panic("the ring goes on")
+  bean = close(Worlds.at(100), seed_of(-0.575, -0.9885470954338244, 6.22513595411155))
+    else panic("it's in the starter")
+  expect not leaps(ring, near)
+  expect bean.winds_like(Sample.horseshoe.orbit()) and leaps(bean, Sample.horseshoe.orbit())
+}
