@@ -26,6 +26,8 @@ It's written in Stet, whose pages are experimental. It has only been tried in Ch
 2. A path that hits either world is discarded.
 3. Each label gives the whole number of times that the path winds round each world, with ↺ for
    counterclockwise and ↻ for clockwise. Turns in opposite directions cancel.
+4. A path doesn't leap as the dial turns. From one notch to the next it keeps its label, and moves no
+   more than **0.2**. Nearly every move is under 0.05.
 
 Searching, following the dial and weaving threads only propose launches. One function,
 [`orbit.close`](site/src/rules/orbit.stet), flies each for its whole lap and checks it. Nothing else
@@ -33,30 +35,55 @@ can make an `Orbit`, and every path that's drawn is one. That includes paths rea
 
 ### What's proved
 
-These are about the flight as the page computes it. Most hold because each path is checked, on
-every call, as it's closed or added, and the proof is that no code can get round the check.
+These are about the flight as the page computes it, and about calls that return.
 
-- An `Orbit` holds the flight of its own launch past its own worlds, and that flight finishes within
-  a millionth of the launch, in position and in velocity.
-- Each stride between two of its recorded points begins farther from each world's surface than the
-  stride is long. So none begins inside a world.
+**By the way that they're worked out:**
+
+- An `Orbit` holds the flight of its own launch past its own worlds. Its recorded points, which are
+  what's drawn, counted and checked for hits, begin at the launch and end at the finish, one whole
+  period later. Each comes at most 0.0401 in time after the one before.
 - Its two labels are counts of its own points' crossings of the line through the worlds, and each
   count is the same on a world's left as on its right.
+- A shelf has just the paths that were given its shape, and a search never moves or removes a card.
+- Removing or restyling a layer leaves the others as they were.
+
+**By a check on every call.** Here the proof is that no code can get round the check.
+
+- An `Orbit` finishes within a millionth of its launch, in position and in velocity.
+- Each stride between two of its points, including the one that closes the loop, begins farther from
+  each world's surface than the stride is long. So no point is inside a world.
+- A layer's path closes at every notch of its arc, and at the notch where it was found, it's the one
+  that was picked. At two neighboring notches it has the same label, and each point of either is
+  within 0.2 of a point of the other. That's for the bright thread, and not those beside it.
 - All the threads of a layer have the same label and the same worlds. The layers of a woven print all
   have the worlds of one setting of the dial.
-- Every path in a gallery is for that gallery's masses, and starts at a speed in its range. A shelf
-  has just the paths that were given its shape.
+- Every path in a gallery is for that gallery's masses, and starts at a speed in its range.
 - A design has at most eight layers, and no launch twice.
+- Download never paints a print that has no path in it.
+
+**About the painter.** These say what it hands to the helpers that trace a path and write a line.
+They rest on Stet's model of a page, which is experimental.
+
+- It traces each thread of each layer that it's given, once.
+- The legend has a line for each of those layers, with that layer's own name and label.
+- The caption has the design's title, and the masses that the lace was woven for.
 
 ### What's only tested
 
 - **That the computed flight is the true one.** Tests fly hundreds of found paths again with a plain
-  model that shares no arithmetic with the page, and hold them to all three rules. That's also what
-  shows that no hit falls between two points, and that the crossings add up to real turns.
-- That the search finds anything, that a path changes smoothly with the dial, and each shape's name.
-- The controls, saving, and what's shown. Page tests read back the figures, labels and lists, and
-  pixels of the print, the moons and a card. The words that are painted on the print were only
-  checked by eye, and so was the downloaded picture, apart from its size.
+  model that shares no arithmetic with the page, and hold them to the first three rules. That's also
+  what shows that no hit falls between two points, and that the crossings add up to real turns. For
+  the samples and for short flights, every recorded point is compared with the model.
+- **That a path keeps to its own family as the dial turns,** and can be followed a long way. The
+  proof would allow a hop of under 0.2, or an arc of one notch. Tests follow the samples, the paths
+  from two launch spots, and six cards that once leapt.
+- That the search finds anything, each shape's name, the masses and radii for each notch, and the
+  wording of the labels and figures.
+- **What reaches the canvas, and that the page hands the painter the right lace.** Tests read the
+  pixels of the print, the moons, a card and the downloaded file. They find each thread where the
+  model puts it, and compare the screen with the download. Painted words are compared with those of
+  other prints, and aren't read, so only the eye has checked that they're legible.
+- The controls, saving, and the figures and lists that are shown.
 
 ## Choices where the brief is silent
 
@@ -66,15 +93,19 @@ every call, as it's closed or added, and the proof is that no code can get round
   dot. A path that skims within about 4% of a radius may be discarded too.
 - Every launch is at right angles to the line through the worlds, so every path mirrors itself.
   Lopsided ones, such as a Trojan asteroid's, aren't looked for.
-- Also discarded are a shorter path that's flown twice, one that strays 2.9 from the center of mass
-  or takes over 25 of the worlds' years, and one that's so unstable that rounding decides if it closes.
+- Also discarded are a shorter path that's flown twice, one that strays about 2.9 from the center of
+  mass or takes over 25.5 of the worlds' years, and one that's so unstable that rounding decides if
+  it closes.
 - The speeds limit the search. A layer's speed may leave that range as the dial turns.
-- A layer that can't be followed to the dial's masses stays in the list, and isn't drawn.
+- A layer that can't be followed to the dial's masses stays in the list, and isn't drawn. Its arc
+  ends where it would hit a world, stop closing or leap. If no layer is left, Download says so, and
+  saves nothing.
 
 ## The code
 
-In site/src, rules/ has the physics and the claims, with no page in them. state/ has the vars and
-tasks, paint/ draws on the canvases, and views/ has the markup. The flights run as Wasm, in workers.
+In site/src, rules/ has the physics and most of the claims, with no page in them. state/ has the
+vars and tasks, paint/ draws on the canvases, and views/ has the markup. The flights run as Wasm, in
+workers.
 
 It uses Stet's look, icons, tabs, menus, dialog, toasts and range slider. It leaves these parts:
 
