@@ -3,7 +3,12 @@
 import test_tabs { TestColor }
 
 // Each row of `bytes` begins with one that isn't part of a pixel.
-pub type Picture { pub readonly width: Int, pub readonly height: Int, channels: Int, bytes: List<u8> }
+pub type Picture {
+  pub readonly width: Int,
+  pub readonly height: Int,
+  channels: Int,
+  bytes: List<u8>,
+}
 
 pub fn Picture.from_png(png: [u8]) -> Picture {
   expect png[1..4] == "PNG".bytes and png[24] == 8 and png[25] is 2 | 6 and png[28] == 0
@@ -14,7 +19,8 @@ pub fn Picture.from_png(png: [u8]) -> Picture {
     at += size + 12
   }
 
-  (width, height, channels) = (number_at(png, 16), number_at(png, 20), if png[25] == 2 { 3 } else { 4 })
+  (width, height, channels) =
+    (number_at(png, 16), number_at(png, 20), if png[25] == 2 { 3 } else { 4 })
   var bytes = inflate(packed[2..])
   expect bytes.size == height * (1 + width * channels)
   unfilter(edit bytes, 1 + width * channels, channels)
@@ -48,7 +54,8 @@ fn unfilter(edit bytes: List<u8>, row_size: Int, channels: Int) {
         1 => left
         2 => up
         3 => (left + up) / 2
-        else => paeth(left, up, if has_left and row > 0 { bytes[at - row_size - channels] } else { 0 })
+        else =>
+          paeth(left, up, if has_left and row > 0 { bytes[at - row_size - channels] } else { 0 })
       }
 
       bytes[at] = u8.wrap(guess + bytes[at])
