@@ -43,6 +43,7 @@ pub fn paint(canvas: HTMLCanvasElement, pixels_wide: F64, design: Design, lace: 
 
   claim before paint_world(_, _, worlds, _) { identical(worlds, Worlds.at(lace.notch)) }
   claim before paint_legend(_, strands) { identical(strands, inked(design, lace)) }
+  claim prepare called
   claim after prepare(_, _, _, _) returned some(_) {
     paint_caption called and paint_legend called and paint_lace called
   }
