@@ -108,3 +108,15 @@ test "a card's picture is of its own path" {
 
   expect tab.color_at(picture, 0.2 * side, 0.2 * side).a == 0
 }
+
+test "a path in the print keeps its tick when other speeds find it again" {
+  set_time_limit(120s)
+  flower = "4 petals: 3 turns counterclockwise round Ember, 0 turns round Pearl"
+  tab = open_with(design_of([]))
+  search_between(tab, 35, 45)
+  tab.click(flower)
+  search_between(tab, 35, 40)
+  expect tab.attribute(flower, "aria-pressed") == "true"
+  tab.click(flower)
+  expect tab.count(css(".layer")) == 0
+}
