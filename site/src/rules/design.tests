@@ -1,6 +1,7 @@
 import json
-import ./orbit { close }
+import ./orbit { Orbit, close }
 import ./samples { Sample }
+import ./search { Speeds, search_spot }
 import ./worlds { Worlds }
 
 fn origin(notch: Notch) -> Origin { Origin { notch, seed: Sample.bean.seed() } }
@@ -53,4 +54,37 @@ test "saved text with a ninth layer, or with a path twice, isn't a design" {
   expect reads_back(layers[..8])
   expect not reads_back(layers)
   expect not reads_back([layers[0], layers[1], Layer { ..layers[0], ink: :mint }])
+}
+
+// Two moons that are side by side all the way round are on the same path.
+fn fly_together(a: Orbit, b: Orbit) -> Bool {
+  (a.seed.period - b.seed.period).abs() < 1e-4 and [0.0, 0.13, 0.37, 0.5].all(part => {
+    (here, there) = (a.place_at(part * a.seed.period), b.place_at(part * b.seed.period))
+    (here.x - there.x).hypot(here.y - there.y) < 1e-4
+  })
+}
+
+test "a print knows its paths from all others, whichever speeds they're found with" {
+  set_time_limit(120s)
+  notch: Notch = each(0, 100, 300)
+  var same_count = 0
+  for spot in 0..7 {
+    firsts = search_spot(Worlds.at(notch), spot, Speeds { slowest: 0, fastest: 200 }).orbits
+    seconds = search_spot(Worlds.at(notch), spot, Speeds { slowest: 5, fastest: 165 }).orbits
+    for first in firsts {
+      var design = Design.blank(notch)
+      expect design.add(Layer { ..starter_layers[0], origin: Origin { notch, seed: first.seed } })
+      for second in seconds {
+        found = Origin { notch, seed: second.seed }
+        is_same = fly_together(first, second)
+        if is_same { same_count += 1 }
+        expect (design.layer(found) is not none) == is_same
+
+        var both = copy design
+        expect both.add(Layer { ..starter_layers[0], origin: found }) == not is_same
+      }
+    }
+  }
+
+  expect same_count >= 20
 }
