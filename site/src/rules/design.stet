@@ -2,7 +2,7 @@
 // so whatever is read back is flown and checked again before it's drawn.
 import json { Json }
 import ./flight { Launch }
-import ./orbit { Seed }
+import ./orbit { Seed, tolerance }
 import ./ribbon { ThreadCount }
 import ./shape { Look }
 import ./worlds { Notch }
@@ -25,13 +25,23 @@ pub fn Origin.key(self) -> Text {
   "{@notch} {@seed.launch.x} {@seed.launch.speed} {@seed.period}"
 }
 
+// A search with other speeds finds the same path again, but for the last digits of its launch.
+pub fn Origin.is_same_path(self, other: Origin) -> Bool {
+  if self == other { return true }
+  @notch == other.notch
+    and (@seed.launch.x - other.seed.launch.x).abs() <= tolerance
+    and (@seed.launch.speed - other.seed.launch.speed).abs() <= tolerance
+    and (@seed.period - other.seed.period).abs() <= tolerance
+}
+
 pub data Layer { origin: Origin, name: Text, ink: Ink, threads: ThreadCount }
 
 pub const most_layers = 8
 
 pub type Design { pub title: Text, pub notch: Notch, pub readonly layers: List<Layer> }
   claim @layers.size <= most_layers
-  // No path is layered twice.
+  // No two layers have the same origin. `add` is stricter, but saved designs only have to keep
+  // this.
   // allow(slow-guard): There are at most eight layers.
   claim every later in 0..@layers.size {
     every earlier in 0..later { @layers[earlier].origin != @layers[later].origin }
@@ -43,8 +53,9 @@ pub fn Design.blank(notch: Notch) -> Design {
   Design { title: "Lace around two worlds", notch, layers: [] }
 }
 
+// The layer that has this path, whichever search found it.
 pub fn Design.layer(self, origin: Origin) -> read Layer? {
-  @layers.first_where(it => it.origin == origin)
+  @layers.first_where(it => it.origin.is_same_path(origin))
 }
 
 // A layer for this path, in an ink that isn't in use if there's one left.
@@ -58,10 +69,14 @@ pub fn Design.new_layer(self, origin: Origin, look: Look) -> Layer {
 // Returns false if the print is full, or has this path already.
 pub fn Design.add(edit self, layer: Layer) -> Bool {
   claim result
-    == old (@layers.size < most_layers and not @layers.any(it => it.origin == layer.origin))
+    == old (@layers.size < most_layers
+      and not @layers.any(it => it.origin.is_same_path(layer.origin)))
   claim identical(@layers, if result { old @layers + [layer] } else { old @layers })
 
-  if @layers.size == most_layers or @layers.any(it => it.origin == layer.origin) { return false }
+  if @layers.size == most_layers or @layers.any(it => it.origin.is_same_path(layer.origin)) {
+    return false
+  }
+
   @layers.push(layer)
   true
 }

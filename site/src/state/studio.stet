@@ -33,7 +33,10 @@ pub fn set_title(to: Str) { @saved.change(it => it.title = to) }
 
 // Puts a path in the print, or takes it out if it's there.
 pub fn toggle_layer(origin: Origin, look: Look) {
-  if @design.layer(origin) is not none { return @saved.change(it => it.remove(origin)) }
+  if copy @design.layer(origin) is some(layer) {
+    return @saved.change(it => it.remove(layer.origin))
+  }
+
   add_layer(@design.new_layer(origin, look))
 }
 
