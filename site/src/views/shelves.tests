@@ -1,5 +1,7 @@
+import json
 import test_tabs { BrowserTab, css, wait }
 import ./visits { design_of, open_with, path_count }
+import ../rules/design { Design }
 import ../rules/gallery { Batch, Gallery }
 import ../rules/model { fly_slowly }
 import ../rules/samples { Sample }
@@ -119,4 +121,24 @@ test "a path in the print keeps its tick when other speeds find it again" {
   expect tab.attribute(flower, "aria-pressed") == "true"
   tab.click(flower)
   expect tab.count(css(".layer")) == 0
+}
+
+test "a layer that its card takes out can be put back as it was" {
+  set_time_limit(120s)
+  flower = "4 petals: 3 turns counterclockwise round Ember, 0 turns round Pearl"
+  tab = open_with(design_of([:four_petals]))
+  tab.type("Threads of 4 petals", "2")
+  tab.click("Color of 4 petals")
+  tab.click("Mint")
+  styled = tab.stored(:local, "design")
+  search_between(tab, 35, 45)
+
+  // A second press, as in a double click, layers the path afresh.
+  presses = each(1, 2)
+  for _ in 0..presses { tab.click(flower) }
+  expect tab.stored(:local, "design") != styled
+  tab.click("Undo")
+  wait(100ms)
+  expect tab.texts(css(".layer .count")) == ["2 threads"]
+  expect json.decode<Design>(tab.stored(:local, "design") else "").layers[0].ink == :mint
 }
