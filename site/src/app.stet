@@ -1,5 +1,6 @@
 import site
 import widgets/toasts
+import ./rules/design { Design }
 import ./state/studio
 import ./views/about { About }
 import ./views/dial { Masses }
@@ -11,6 +12,9 @@ import ./views/tools { Tools }
 
 // Nearly all of the page's time goes on flying moons, which is many times faster in Wasm.
 const config = site.Config { base: "./", wasm: ["site/src/rules/flight", "site/src/rules/scout"] }
+
+// A layer is only ever removed where Undo is offered.
+claim never uses Design.remove except [studio.remove_layers]
 
 view Page() {
   <main class="dark studio">
