@@ -81,6 +81,31 @@ pub fn Design.add(edit self, layer: Layer) -> Bool {
   true
 }
 
+// Adds the layer, or gives its ink and threads to the one that has its path. Returns false if
+// there's no room.
+pub fn Design.put(edit self, layer: Layer) -> Bool {
+  claim result
+    == old (@layers.size < most_layers or @layers.any(it => it.origin.is_same_path(layer.origin)))
+  claim if result {
+    any it in @layers {
+      identical(it, layer)
+        or (it.origin.is_same_path(layer.origin)
+          and it.ink == layer.ink
+          and it.threads == layer.threads)
+    }
+  }
+
+  claim @layers.size >= old @layers.size
+  claim every i, it in old @layers {
+    it.origin.is_same_path(layer.origin) or identical(@layers[i], it)
+  }
+
+  at = @layers.find_where(it => it.origin.is_same_path(layer.origin)) else return @add(layer)
+  @layers[at].ink = layer.ink
+  @layers[at].threads = layer.threads
+  true
+}
+
 pub fn Design.remove(edit self, origin: Origin) {
   claim identical(@layers, (old @layers).filter(it => it.origin != origin))
 

@@ -34,14 +34,14 @@ pub fn set_title(to: Str) { @saved.change(it => it.title = to) }
 // Puts a path in the print, or takes it out if it's there.
 pub fn toggle_layer(origin: Origin, look: Look) {
   if copy @design.layer(origin) is some(layer) {
-    return @saved.change(it => it.remove(layer.origin))
+    return remove_layers([layer], "{look.name()} was removed.")
   }
 
-  add_layer(@design.new_layer(origin, look))
+  put_layer(@design.new_layer(origin, look))
 }
 
-fn add_layer(layer: Layer) {
-  if not @saved.change(it => it.add(layer)) and @design.layer(layer.origin) is none {
+fn put_layer(layer: Layer) {
+  if not @saved.change(it => it.put(layer)) {
     toasts.show("A print holds {most_layers} layers. Remove one to make room.", kind: :warning)
   }
 }
@@ -51,7 +51,7 @@ pub action remove_layers(layers: List<Layer>, notice: Text) {
 
   for layer in layers { @saved.change(it => it.remove(layer.origin)) }
   if await toasts.show_with_button(notice, "Undo") {
-    for layer in layers { add_layer(layer) }
+    for layer in layers { put_layer(layer) }
   }
 }
 
