@@ -142,3 +142,24 @@ test "a layer that its card takes out can be put back as it was" {
   expect tab.texts(css(".layer .count")) == ["2 threads"]
   expect json.decode<Design>(tab.stored(:local, "design") else "").layers[0].ink == :mint
 }
+
+test "an Undo that finds the print full can be tried again once there's room" {
+  set_time_limit(120s)
+  tab = open_with(design_of([
+    :bean, :ring, :eight, :wreath, :four_petals, :seven_petals, :horseshoe,
+  ]))
+  search_between(tab, 130, 140)
+  tab.click("Clear")
+  tab.click(card(1))
+  tab.click(card(2))
+  tab.click("Undo")
+  wait(1m)
+  expect tab.count(css(".layer")) == 8 and not tab.is_visible("Remove Horseshoe")
+  expect tab.is_visible("A print holds 8 layers, so 1 layer isn't back yet. Make room, then Undo.")
+
+  // This waits for the card's own Undo to go.
+  tab.click(card(1))
+  wait(1m)
+  tab.click("Undo")
+  expect tab.is_visible("Remove Horseshoe")
+}
