@@ -1,7 +1,7 @@
 import json
 import test_tabs { BrowserTab, css, role, wait }
 import ./visits { design_of, open_with, path_count }
-import ../rules/design { Design, Origin }
+import ../rules/design { Design, Layer, Origin, most_layers }
 import ../rules/samples { Sample }
 
 with test_tabs
@@ -64,6 +64,49 @@ test "removing and clearing can be undone" {
   tab.click("Undo")
   wait(100ms)
   expect names(tab) == ["Ring", "Bean"] and path_count(tab) == 2
+}
+
+// Each layer is told from the others by its notch. None of them closes, so none is slow to weave.
+fn design_with(first_notch: Int, count: Int) -> Design {
+  var design = Design.blank(100)
+  for notch in first_notch..first_notch + count {
+    origin = Origin { notch, seed: Sample.bean.seed() }
+    _ = design.add(Layer { origin, name: "Bean {notch}", ink: :mint, threads: 1 + notch % 15 })
+  }
+
+  design
+}
+
+fn saved_layers(tab: BrowserTab) -> List<Layer> {
+  json.decode<Design>(tab.stored(:local, "design") else "").layers
+}
+
+test "Undo stays on offer until every layer is back, however full the print has become" {
+  set_time_limit(120s)
+  tab = open_with(design_of([]))
+  for cleared_count in [1, 3, 8] {
+    for newcomer_count in [0, 5, 6, 8] {
+      cleared = design_with(0, cleared_count)
+      tab.store(:local, "design", json.encode(cleared))
+      tab.click("Clear")
+
+      // Another tab fills the print, and then makes room, a layer at a time.
+      tab.store(:local, "design", json.encode(design_with(20, newcomer_count)))
+      tab.click("Undo")
+      for _ in most_layers..cleared_count + newcomer_count {
+        var design = json.decode<Design>(tab.stored(:local, "design") else "")
+        expect design.layers.size == most_layers and design.layers[0].origin.notch >= 20
+        design.remove(copy design.layers[0].origin)
+        tab.store(:local, "design", json.encode(design))
+        wait(1m)
+        tab.click("Undo")
+      }
+
+      wait(1s)
+      expect saved_layers(tab).ends_with(cleared.layers) and not tab.is_visible("Undo")
+      expect saved_layers(tab).size == min(cleared_count + newcomer_count, most_layers)
+    }
+  }
 }
 
 test "a saved launch that doesn't close is never drawn" {
