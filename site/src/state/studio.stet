@@ -37,21 +37,33 @@ pub fn toggle_layer(origin: Origin, look: Look) {
     return remove_layers([layer], "{look.name()} was removed.")
   }
 
-  put_layer(@design.new_layer(origin, look))
-}
-
-fn put_layer(layer: Layer) {
-  if not @saved.change(it => it.put(layer)) {
+  if not put_layer(@design.new_layer(origin, look)) {
     toasts.show("A print holds {most_layers} layers. Remove one to make room.", kind: :warning)
   }
 }
+
+fn put_layer(layer: Layer) -> Bool { @saved.change(it => it.put(layer)) }
 
 pub action remove_layers(layers: List<Layer>, notice: Text) {
   overlap if running
 
   for layer in layers { @saved.change(it => it.remove(layer.origin)) }
-  if await toasts.show_with_button(notice, "Undo") {
-    for layer in layers { put_layer(layer) }
+  if await toasts.show_with_button(notice, "Undo") { await put_back(layers) }
+}
+
+// The print may have filled up since. Nothing else holds the layers that don't fit, so they stay on
+// offer until that's dismissed.
+fn put_back(layers: List<Layer>) {
+  var left_out = List<Layer>()
+  for layer in layers {
+    if not put_layer(layer) { left_out.push(layer) }
+  }
+
+  if left_out.is_empty() { return }
+  missing = left_out.size.with_noun("layer isn't", "layers aren't")
+  notice = "A print holds {most_layers} layers, so {missing} back yet. Make room, then Undo."
+  if await toasts.show_with_button(notice, "Undo", kind: :warning, duration: 0s) {
+    await put_back(left_out)
   }
 }
 
