@@ -120,3 +120,17 @@ test "a card for the masses that the dial has left isn't glimpsed on the print" 
   tab.hover("4 petals: 3 turns counterclockwise round Ember, 0 turns round Pearl")
   expect color_near(tab, "#overlay", place.x, place.y).a == 0
 }
+
+test "a card's path is glimpsed while the keyboard is on it" {
+  set_time_limit(120s)
+  tab = open_with(design_of([:ring]))
+  tab.type("Slowest launch", "35")
+  tab.type("Fastest launch", "45")
+  wait(500ms)
+  place = fly_slowly(0.01215, Sample.four_petals.seed().launch.state(), 1.0).finish
+  tab.press_in("4 petals: 3 turns counterclockwise round Ember, 0 turns round Pearl", "tab")
+  tab.press("shift+tab")
+  expect color_near(tab, "#overlay", place.x, place.y).r > 150
+  tab.focus("Moons")
+  expect color_near(tab, "#overlay", place.x, place.y).a == 0
+}
