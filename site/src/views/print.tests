@@ -134,3 +134,33 @@ test "a card's path is glimpsed while the keyboard is on it" {
   tab.focus("Moons")
   expect color_near(tab, "#overlay", place.x, place.y).a == 0
 }
+
+// Which of some places across the print have something drawn over them.
+fn overlay_marks(tab: BrowserTab) -> List<Bool> {
+  middle = 0.51 * tab.bounding_box(css("#print")).width
+  List.filled_by(130, i => tab.color_at(css("#overlay"), 5.0 * F64(i), middle).a > 0)
+}
+
+test "the keyboard is shown what the pointer is, for cards that are picked and cards that aren't" {
+  set_time_limit(120s)
+  tab = open_with(design_of([:ring, :four_petals]))
+  tab.type("Slowest launch", "35")
+  tab.type("Fastest launch", "45")
+  wait(500ms)
+  var kinds = Set<Bool>()
+  for number in 1..=3 {
+    card = css(".shelf li:nth-child({number}) button")
+    is_picked = tab.attribute(card, "aria-pressed") == "true"
+    kinds.add(is_picked)
+    tab.hover(card)
+    by_pointer = overlay_marks(tab)
+    expect by_pointer.has(true) == not is_picked
+    tab.hover("Moons")
+    tab.press_in(card, "tab")
+    tab.press("shift+tab")
+    expect overlay_marks(tab) == by_pointer
+    tab.focus("Moons")
+  }
+
+  expect kinds.size == 2
+}
