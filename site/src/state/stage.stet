@@ -40,7 +40,7 @@ task keep_time {
   }
 }
 
-// The path whose card is under the pointer.
+// The path whose card is under the pointer, or has the keyboard's focus.
 pub var glimpsed: Frozen<Find>? = none
 
 pub fn glimpse(find: Frozen<Find>?) { @glimpsed = find }

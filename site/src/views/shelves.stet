@@ -15,7 +15,7 @@ pub view Shelves() {
   var shape = Shape.petals
   live shelf = finder.gallery.shelf(@shape)
 
-  // A card that goes from under the pointer never hears it leave.
+  // A card that goes from under the pointer or the focus never hears it leave.
   task end_glimpse {
     restart on @shape, finder.gallery.notch, finder.gallery.speeds
 
@@ -63,6 +63,9 @@ fn why_empty(shape: Shape) -> Str {
   "None were found. Try a wider range of speeds, or other masses."
 }
 
+// A card that was clicked has the focus too, and gets it again when the window does.
+fn is_keyboard_on_a_card() -> Bool { document.query_selector(".shelf :focus-visible") is not none }
+
 view Card(find: Frozen<Find>, origin: Origin) {
   live layer = studio.design.layer(origin)
 
@@ -77,6 +80,8 @@ view Card(find: Frozen<Find>, origin: Origin) {
     }
     on.pointerenter={if not event.touch and @layer is none { stage.glimpse(find) }}
     on.pointerleave={stage.glimpse(none)}
+    on.focus={if @layer is none and is_keyboard_on_a_card() { stage.glimpse(find) }}
+    on.blur={stage.glimpse(none)}
   >
     <canvas on.mount={thumbnail.paint(element, find)}></canvas>
     if @layer is not none { <span class="tick"><Icon name={icons.check}/></span> }
