@@ -1,4 +1,5 @@
 import test_tabs { BrowserTab, css, open_tab, wait }
+import ./visits { design_of, open_with }
 
 with test_tabs
 
@@ -78,4 +79,22 @@ test "the dial turns by itself, comes back from the end, and stops when it's tou
   tab.click("Earth & Moon")
   wait(300ms)
   expect notch(tab) == "100" and tab.is_visible("Turn by itself")
+}
+
+// A browser has no lock on its storage, so any save of the design can erase another window's.
+test "a dial that's turning never saves over the title and the layers" {
+  set_time_limit(120s)
+  tab = open_with(design_of([:ring]))
+  other = open_tab("/")
+  other.type("Title of the print", "For Ada")
+  saved = tab.stored(:local, "design")
+  tab.click("Turn by itself")
+  wait(300ms)
+  tab.click("Stop turning")
+  expect tab.stored(:local, "design") == saved
+
+  // The dial's setting is still shared, and still kept.
+  turned_to = notch(tab)
+  tab.reload()
+  expect turned_to != "100" and notch(tab) == turned_to and notch(other) == turned_to
 }
