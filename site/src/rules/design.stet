@@ -38,7 +38,7 @@ pub data Layer { origin: Origin, name: Text, ink: Ink, threads: ThreadCount }
 
 pub const most_layers = 8
 
-pub type Design { pub title: Text, pub notch: Notch, pub readonly layers: List<Layer> }
+pub type Design { pub title: Text, pub readonly notch: Notch, pub readonly layers: List<Layer> }
   claim @layers.size <= most_layers
   // No two layers have the same origin. `add` is stricter, but saved designs only have to keep
   // this.

@@ -114,8 +114,9 @@ test "a saved launch that doesn't close is never drawn" {
   _ = design.add(
     design.new_layer(Origin { notch: 99, seed: Sample.bean.seed() }, Sample.bean.look())
   )
-  design.notch = 99
   tab = open_with(design)
+  tab.press_in("Mass dial", "left")
+  wait(100ms)
   expect path_count(tab) == 1 and tab.is_visible("This saved path doesn't close.")
 }
 
