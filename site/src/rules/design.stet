@@ -1,5 +1,5 @@
-// What someone has chosen for her print. This is all that's saved. It holds launches and not paths,
-// so whatever is read back is flown and checked again before it's drawn.
+// What someone has chosen for her print. It's saved, and holds launches and not paths, so whatever
+// is read back is flown and checked again before it's drawn.
 import json { Json }
 import ./flight { Launch }
 import ./orbit { Seed, tolerance }
@@ -38,6 +38,7 @@ pub data Layer { origin: Origin, name: Text, ink: Ink, threads: ThreadCount }
 
 pub const most_layers = 8
 
+// `notch` is where the dial stands until it's turned.
 pub type Design { pub title: Text, pub readonly notch: Notch, pub readonly layers: List<Layer> }
   claim @layers.size <= most_layers
   // No two layers have the same origin. `add` is stricter, but saved designs only have to keep

@@ -12,7 +12,12 @@ import ../rules/worlds { Notch }
 live saved = storage.slot("design", Design.starter())
 
 pub live design = @saved.value
-pub live notch = @design.notch
+
+// A dial that's turning is saved many times a second, and a browser has no lock on its storage. If
+// that saved the design too, it would sometimes erase a change that another window had just made.
+live saved_notch = storage.slot<Notch?>("notch", none)
+
+pub live notch = @saved_notch.value else @design.notch
 
 // This lags a little behind the design, while a worker weaves the next.
 pub var lace = Lace(@notch)
@@ -26,7 +31,7 @@ pub var has_lost_workers = false
 pub fn lose_workers() { @has_lost_workers = true }
 
 pub fn set_notch(to: Notch) {
-  if to != @notch { @saved.change(it => it.notch = to) }
+  if to != @notch { @saved_notch.set(to) }
 }
 
 pub fn set_title(to: Str) { @saved.change(it => it.title = to) }

@@ -48,9 +48,8 @@ fn threads_of(sample: Sample, notch: Int, count: Int) -> List<Orbit> {
 test "every thread is in the download, at the dial's masses, with darkness between them" {
   set_time_limit(120s)
   notch = each(100, 200)
-  var design = design_of([:ring])
+  var design = design_of([:ring], notch: notch)
   design.restyle(design.layers[0].origin, :gold, 5)
-  design.notch = notch
   picture = download(open_with(design))
 
   // The picture spans from the outermost thread's launch to 1.1, over 860 units.

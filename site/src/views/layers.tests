@@ -110,13 +110,11 @@ test "Undo stays on offer until every layer is back, however full the print has 
 }
 
 test "a saved launch that doesn't close is never drawn" {
-  var design = design_of([:ring])
+  var design = design_of([:ring], notch: 99)
   _ = design.add(
     design.new_layer(Origin { notch: 99, seed: Sample.bean.seed() }, Sample.bean.look())
   )
   tab = open_with(design)
-  tab.press_in("Mass dial", "left")
-  wait(100ms)
   expect path_count(tab) == 1 and tab.is_visible("This saved path doesn't close.")
 }
 

@@ -17,9 +17,10 @@ pub fn open_with(design: Design) -> BrowserTab {
   tab
 }
 
-// A design for the Earth and the Moon, with one thread of each sample.
-pub fn design_of(samples: [Sample]) -> Design {
-  var design = Design.blank(100)
+// A design with one thread of each sample. Unless it's told otherwise, the dial is where they were
+// found, at the Earth and the Moon.
+pub fn design_of(samples: [Sample], notch: Int = 100) -> Design {
+  var design = Design.blank(notch)
   for sample in samples {
     layer = design.new_layer(Origin { notch: 100, seed: sample.seed() }, sample.look())
     _ = design.add(Layer { ..layer, threads: 1 })
