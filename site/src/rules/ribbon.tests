@@ -1,3 +1,4 @@
+import ./flight { Launch }
 import ./model { expect_true_to_its_label }
 import ./samples { Sample }
 
@@ -18,4 +19,13 @@ test "a ribbon of circles is evenly spaced on both sides" {
 
 test "a ribbon of one thread is the path alone" {
   expect weave(Worlds.at(100), Sample.bean.seed(), 1)?.thread_count() == 1
+}
+
+test "a ribbon that comes to the end of its family doesn't double back" {
+  launch = Launch { x: 0.7152475841800001, speed: -0.17288155765133126 }
+  ribbon = weave(Worlds.at(100), Seed { launch, period: 6.3287537537188445 }, 15)
+    else panic("a card closes")
+  places = (ribbon.sides + [ribbon.middle]).map(thread => thread.seed.launch.x).sorted()
+  expect places.size == 5
+  for i in 1..places.size { expect places[i] - places[i - 1] > 0.01 }
 }
