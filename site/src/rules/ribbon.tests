@@ -1,6 +1,7 @@
-import ./flight { Launch }
+import ./flight { Launch, Point }
 import ./model { expect_true_to_its_label }
 import ./samples { Sample }
+import ./search { Speeds, search_spot }
 
 test "every thread of a ribbon is a closed path of its own, by the plain model too" {
   sample = each(Sample.all)
@@ -28,4 +29,40 @@ test "a ribbon that comes to the end of its family doesn't double back" {
   places = (ribbon.sides + [ribbon.middle]).map(thread => thread.seed.launch.x).sorted()
   expect places.size == 5
   for i in 1..places.size { expect places[i] - places[i - 1] > 0.01 }
+}
+
+fn distance_to_stride(point: Point, from: Point, to: Point) -> F64 {
+  (dx, dy, x, y) = (to.x - from.x, to.y - from.y, point.x - from.x, point.y - from.y)
+  part = ((x * dx + y * dy) / (dx * dx + dy * dy + 1e-30)).clamp(0.0, 1.0)
+  (x - part * dx).hypot(y - part * dy)
+}
+
+// Somewhere, the first is about a pixel of the download away from all of the second's line.
+fn shows_beside(thread: Orbit, other: Orbit) -> Bool {
+  line = other.flight.points[..]
+  thread.flight.points.any(point => {
+    for i in 1..line.size {
+      if distance_to_stride(point, line[i - 1], line[i]) < 0.001 { return false }
+    }
+
+    true
+  })
+}
+
+test "every thread that's counted adds a line of its own to the picture" {
+  set_time_limit(120s)
+  worlds = Worlds.at(each(0, 100, 200, 300))
+  orbits = search_spot(worlds, 0, Speeds { slowest: 0, fastest: 200 }).orbits
+  var count = 0
+  for orbit in orbits {
+    ribbon = weave(worlds, orbit.seed, most_threads) else panic("it has just closed")
+    threads = ribbon.sides + [ribbon.middle]
+    count += threads.size
+    for i, thread in threads {
+      expect threads[..i].all(other => shows_beside(thread, other))
+    }
+  }
+
+  // Nor are threads left out to be safe.
+  expect orbits.size >= 5 and count >= 13 * orbits.size
 }
