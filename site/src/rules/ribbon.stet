@@ -40,6 +40,13 @@ pub fn weave(worlds: Worlds, seed: Seed, count: ThreadCount) -> Ribbon? {
     edge = edges.pop_front() else break
     next = edge.next(gap) else continue
     if not are_kin(next.orbit, middle) { continue }
+
+    // At its end, a family turns back over the paths that it has been through.
+    room = 0.5 * separation(edge.orbit, next.orbit)
+    if lies_on(middle, next.orbit, room) or sides.any(it => lies_on(it, next.orbit, room)) {
+      continue
+    }
+
     sides.push(next.orbit)
     edges.push_back(next)
   }
@@ -48,6 +55,11 @@ pub fn weave(worlds: Worlds, seed: Seed, count: ThreadCount) -> Ribbon? {
 }
 
 fn are_kin(a: Orbit, b: Orbit) -> Bool { a.worlds == b.worlds and a.winds_like(b) }
+
+// A path crosses the line at right angles twice a lap, and can be launched from either place.
+fn lies_on(a: Orbit, b: Orbit, room: F64) -> Bool {
+  separation(a, b) < room or separation(a, b, head_start: 0.5) < room
+}
 
 // The outermost thread on one side, and how far to nudge its launch to get the next.
 data Edge { orbit: Orbit, stride: F64 }
@@ -81,14 +93,15 @@ fn neighbor(orbit: Orbit, ways: Directions, stride: F64) -> Orbit? {
 
 // How far apart two threads look. That's mostly the typical distance from one across to the other.
 // A moon that runs ahead along the same line hardly shows, but it's still kept within limits.
-fn separation(a: Orbit, b: Orbit) -> F64 {
+// `head_start` is how much of a lap the second moon has flown when the first sets out.
+fn separation(a: Orbit, b: Orbit, head_start: F64 = 0.0) -> F64 {
   var across_squared = 0.0, widest = 0.0
   for i in 0..samples {
     // The second half of a lap only mirrors the first.
     part = 0.5 * F64(i) / F64(samples)
     here = a.place_at(part * a.seed.period)
     ahead = a.place_at(part * a.seed.period + 0.001)
-    other = b.place_at(part * b.seed.period)
+    other = b.place_at((part + head_start) * b.seed.period)
     (dx, dy) = (other.x - here.x, other.y - here.y)
     (along_x, along_y) = (ahead.x - here.x, ahead.y - here.y)
     across_squared += ((along_x * dy - along_y * dx) / length(along_x, along_y)).powi(2)
