@@ -135,3 +135,17 @@ test "a change of shape is a leap, even with the same label" {
   expect not leaps(ring, near)
   expect bean.winds_like(Sample.horseshoe.orbit()) and leaps(bean, Sample.horseshoe.orbit())
 }
+
+test "a path gets through a tight spot where it needs very short steps" {
+  set_time_limit(120s)
+  seed = each(
+    seed_of(0.8565410931603475, 0.408377714119587, 5.7056783017931),
+    seed_of(-1.45, 0.6047954806317974, 12.644645896337515),
+  )
+
+  // The tight spots are at notches 153 and 163.
+  track = follow(100, seed) else panic("a card closes")
+  expect track.last() == last_notch
+  for notch in 150..170 { expect move_after(track, notch) < 0.07 }
+  expect_true_to_its_label(orbit_on(track, last_notch))
+}
