@@ -149,3 +149,34 @@ test "a path gets through a tight spot where it needs very short steps" {
   for notch in 150..170 { expect move_after(track, notch) < 0.07 }
   expect_true_to_its_label(orbit_on(track, last_notch))
 }
+
+// Whether a path goes on for five notches from this one, if it's only ever asked for a tiny step.
+fn creeps_on(track: Track, from: Int, direction: Int) -> Bool {
+  var walker = Walker { orbit: orbit_on(track, from) }
+  for count in 1..=5 {
+    notch = Notch.of(from + direction * count) else return false
+    start = copy walker.orbit
+    change = Worlds.at(notch).share - start.worlds.share
+    for step in 1..=256 {
+      walker =
+        walker.step_to(Worlds(start.worlds.share + change * F64(step) / 256.0)) else return false
+    }
+
+    if leaps(start, walker.orbit) { return false }
+  }
+
+  true
+}
+
+test "a track doesn't end where patience would take it on" {
+  set_time_limit(120s)
+  orbits = search_spot(Worlds.at(100), each(2, 5), Speeds { slowest: 0, fastest: 100 }).orbits
+  var end_count = 0
+  for orbit in orbits {
+    track = follow(100, orbit.seed) else panic("it has just closed")
+    expect not creeps_on(track, track.first, -1) and not creeps_on(track, track.last(), 1)
+    if track.first > 0 or track.last() < last_notch { end_count += 1 }
+  }
+
+  expect end_count >= 3
+}
