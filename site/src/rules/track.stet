@@ -59,7 +59,7 @@ fn leaps(from: Orbit, to: Orbit) -> Bool {
 }
 
 // The seeds for one notch after another, beginning with `home`, until the path hits a world, won't
-// close or leaps.
+// close, leaps or can't be found.
 fn walk(start: Orbit, home: Notch, direction: Int) -> List<Seed> {
   proved require direction is 1 | -1 and identical(closed_at(home, start.seed), some(start))
   claim result.size >= 1 and identical(result[0], start.seed)
@@ -91,7 +91,11 @@ spec fn is_walk(seeds: [Seed], home: Int, direction: Int) -> Bool {
 // `rate` is how far the launch last had to be nudged for each unit of mass.
 data Walker { orbit: Orbit, rate: F64 = 0.0 }
 
-const most_halvings = 5
+// A path that passes close by another family needs very short steps for a moment. Those lengthen
+// again once they work, and a notch gets only so many tries, or some paths would crawl for minutes.
+const usual_halvings = 5
+const most_halvings = 11
+const most_tries = 100
 
 // A step that needs more than this, changes the period by more or moves the moon farther may have
 // jumped to another path. The launch alone doesn't tell, since the launches of two touchy paths can
@@ -108,17 +112,22 @@ fn Walker.walk_to(self, worlds: Worlds) -> Walker? {
 
   if @step_to(worlds) is some(next) { return next }
   var walker = self, steps_left = 2, halvings = 1
-  loop {
+  for _ in 0..most_tries {
     stride = (worlds.share - walker.orbit.worlds.share) / F64(steps_left)
     on_the_way = Worlds(worlds.share - stride * F64(steps_left - 1))
     if walker.step_to(if steps_left == 1 { worlds } else { on_the_way }) is some(next) {
       if steps_left == 1 { return next }
       (walker, steps_left) = (next, steps_left - 1)
+      if halvings > usual_halvings and steps_left % 2 == 0 {
+        (halvings, steps_left) = (halvings - 1, steps_left / 2)
+      }
     } else {
       if halvings == most_halvings { return none }
       (halvings, steps_left) = (halvings + 1, 2 * steps_left)
     }
   }
+
+  none
 }
 
 fn Walker.step_to(self, worlds: Worlds) -> Walker? {

@@ -150,10 +150,10 @@ test "a path gets through a tight spot where it needs very short steps" {
   expect_true_to_its_label(orbit_on(track, last_notch))
 }
 
-// Whether a path goes on for five notches from this one, if it's only ever asked for a tiny step.
+// Whether a path goes on for ten notches from this one, if it's only ever asked for a tiny step.
 fn creeps_on(track: Track, from: Int, direction: Int) -> Bool {
   var walker = Walker { orbit: orbit_on(track, from) }
-  for count in 1..=5 {
+  for count in 1..=10 {
     notch = Notch.of(from + direction * count) else return false
     start = copy walker.orbit
     change = Worlds.at(notch).share - start.worlds.share
@@ -169,7 +169,7 @@ fn creeps_on(track: Track, from: Int, direction: Int) -> Bool {
 }
 
 test "a track doesn't end where patience would take it on" {
-  set_time_limit(120s)
+  set_time_limit(240s)
   orbits = search_spot(Worlds.at(100), each(2, 5), Speeds { slowest: 0, fastest: 100 }).orbits
   var end_count = 0
   for orbit in orbits {

@@ -34,7 +34,8 @@ pub view About() {
         <dd>
           "It shares the mass between the worlds, since only their ratio shapes a path. Each "
           "layer's colored arc shows how far its path can be followed before it hits a world, "
-          "stops closing or would leap to another shape. Turn back, and it returns."
+          "stops closing, would leap to another shape or gets too delicate to follow. Turn back, "
+          "and it returns."
         </dd>
         <dt>"Threads"</dt>
         <dd>
