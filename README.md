@@ -18,6 +18,18 @@ It's written in Stet, whose pages are experimental. It has only been tried in Ch
     stet test --thorough --scripts    # the page tests need Chromium
     stet release                      # writes the site to site/dist
 
+## Questions for the owner
+
+- **May the faint threads jump as the dial turns?** Rule 4 is for the bright one. The others are woven
+  afresh at each notch, so when a family runs out on one side, they move to the other. About one turn
+  of a notch in a thousand puts one over 0.2 from any that was there. They could be left out instead.
+- **Should the print keep its frame when a layer is lost?** It fits whatever is drawn, so the other
+  layers can change size in one notch. A fixed frame would leave them small.
+- **Is ten seconds long enough to undo Clear?** After that, or a reload, the layers are gone. Clear
+  could ask first.
+- **Should the page work without a network once it's open?** It may have to fetch a worker again. If
+  it can't, it asks for a reload, and until then the print and the download can lack a layer.
+
 ## The rules
 
 1. A path is called closed only if it returns to within **one millionth** in both position and
@@ -26,8 +38,8 @@ It's written in Stet, whose pages are experimental. It has only been tried in Ch
 2. A path that hits either world is discarded.
 3. Each label gives the whole number of times that the path winds round each world, with ↺ for
    counterclockwise and ↻ for clockwise. Turns in opposite directions cancel.
-4. A path doesn't leap as the dial turns. From one notch to the next it keeps its label, and moves no
-   more than **0.2**. Nearly every move is under 0.05.
+4. A layer's bright thread doesn't leap as the dial turns. From one notch to the next it keeps its
+   label, and moves no more than **0.2**. Nearly every move is under 0.05.
 
 Searching, following the dial and weaving threads only propose launches. One function,
 [`orbit.close`](site/src/rules/orbit.stet), flies each for its whole lap and checks it. Nothing else
@@ -44,8 +56,10 @@ These are about the flight as the page computes it, and about calls that return.
   period later. Each comes at most 0.0401 in time after the one before.
 - Its two labels are counts of its own points' crossings of the line through the worlds, and each
   count is the same on a world's left as on its right.
-- A shelf has just the paths that were given its shape, and a search never moves or removes a card.
-- Removing or restyling a layer leaves the others as they were.
+- A shelf has just the cards that were given its shape. Finding more never moves or removes a card,
+  though new masses or speeds start a new gallery.
+- Removing, restyling or putting back a layer leaves the others as they were.
+- Only one action removes layers. That it offers Undo is only tested.
 
 **By a check on every call.** Here the proof is that no code can get round the check.
 
@@ -54,11 +68,12 @@ These are about the flight as the page computes it, and about calls that return.
   each world's surface than the stride is long. So no point is inside a world.
 - A layer's path closes at every notch of its arc, and at the notch where it was found, it's the one
   that was picked. At two neighboring notches it has the same label, and each point of either is
-  within 0.2 of a point of the other. That's for the bright thread, and not those beside it.
+  within 0.2 of a point of the other.
 - All the threads of a layer have the same label and the same worlds. The layers of a woven print all
   have the worlds of one setting of the dial.
 - Every path in a gallery is for that gallery's masses, and starts at a speed in its range.
-- A design has at most eight layers, and no launch twice.
+- A design has at most eight layers. A path isn't added if it's taken for one that's there already.
+  Telling which paths are the same is only tested.
 - Download never paints a print that has no path in it.
 
 **About the painter.** These say what it hands to the helpers that trace a path and write a line.
@@ -76,9 +91,11 @@ They rest on Stet's model of a page, which is experimental.
   the samples and for short flights, every recorded point is compared with the model.
 - **That a path keeps to its own family as the dial turns,** and can be followed a long way. The
   proof would allow a hop of under 0.2, or an arc of one notch. Tests follow the samples, the paths
-  from two launch spots, and six cards that once leapt.
-- That the search finds anything, each shape's name, the masses and radii for each notch, and the
-  wording of the labels and figures.
+  from several launch spots, and eight cards that are hard to follow.
+- **That a layer's threads are different paths.** The proof would allow copies of one. The threads of
+  a few long, touchy paths lie so close that they're hard to tell apart.
+- That the search finds anything and gives it a card, each shape's name, the masses and radii for each
+  notch, and the wording of the labels and figures.
 - **What reaches the canvas, and that the page hands the painter the right lace.** Tests read the
   pixels of the print, the moons, a card and the downloaded file. They find each thread where the
   model puts it, and compare the screen with the download. Painted words are compared with those of
@@ -98,8 +115,14 @@ They rest on Stet's model of a page, which is experimental.
   it closes.
 - The speeds limit the search. A layer's speed may leave that range as the dial turns.
 - A layer that can't be followed to the dial's masses stays in the list, and isn't drawn. Its arc
-  ends where it would hit a world, stop closing or leap. If no layer is left, Download says so, and
-  saves nothing.
+  ends where it would hit a world, stop closing, leap or be discarded as above. It also ends where
+  100 short steps don't find the way to the next notch, though the path may go on. If no layer is left,
+  Download says so, and saves nothing.
+- A layer gets fewer threads than were asked for if its family runs out, and says how many fit.
+- Two launches for the same masses are one path if their places, speeds and periods are each within a
+  millionth. So a card keeps its tick when other speeds find it again.
+- Removing a layer, by its button or its card, can be undone for ten seconds. If the print has filled
+  up meanwhile, Undo stays on offer for the layers that don't fit.
 
 ## The code
 
