@@ -18,18 +18,6 @@ It's written in Stet, whose pages are experimental. It has only been tried in Ch
     stet test --thorough --scripts    # the page tests need Chromium
     stet release                      # writes the site to site/dist
 
-## Questions for the owner
-
-- **May the faint threads jump as the dial turns?** Rule 4 is for the bright one. The others are woven
-  afresh at each notch, so when a family runs out on one side, they move to the other. About one turn
-  of a notch in a thousand puts one over 0.2 from any that was there. They could be left out instead.
-- **Should the print keep its frame when a layer is lost?** It fits whatever is drawn, so the other
-  layers can change size in one notch. A fixed frame would leave them small.
-- **Is ten seconds long enough to undo Clear?** After that, or a reload, the layers are gone. Clear
-  could ask first.
-- **Should the page work without a network once it's open?** It may have to fetch a worker again. If
-  it can't, it asks for a reload, and until then the print and the download can lack a layer.
-
 ## The rules
 
 1. A path is called closed only if it returns to within **one millionth** in both position and
@@ -40,6 +28,12 @@ It's written in Stet, whose pages are experimental. It has only been tried in Ch
    counterclockwise and ↻ for clockwise. Turns in opposite directions cancel.
 4. A layer's bright thread doesn't leap as the dial turns. From one notch to the next it keeps its
    label, and moves no more than **0.2**. Nearly every move is under 0.05.
+5. From one stop of its Size slider to the next, a layer keeps its label, and its bright thread moves
+   no more than **0.1**. No other layer's paths change.
+6. Until a layer is slid at other masses, a stop always gives exactly the same path, however it was
+   reached, even after a reload or a turn of the dial and back.
+
+The first four hold for a slid layer as for any other.
 
 Searching, following the dial and weaving threads only propose launches. One function,
 [`orbit.close`](site/src/rules/orbit.stet), flies each for its whole lap and checks it. Nothing else
@@ -122,7 +116,13 @@ They rest on Stet's model of a page, which is experimental.
 - Two launches for the same masses are one path if their places, speeds and periods are each within a
   millionth. So a card keeps its tick when other speeds find it again.
 - Removing a layer, by its button or its card, can be undone for ten seconds. If the print has filled
-  up meanwhile, Undo stays on offer for the layers that don't fit.
+  up meanwhile, Undo stays on offer for the layers that don't fit. Clear doesn't ask first, and has
+  the same ten seconds.
+- The faint threads may jump as the dial turns, since rule 4 is for the bright one. They're woven
+  afresh at each notch, so when a family runs out on one side, they move to the other.
+- The print fits whatever is drawn, so when a layer is lost or slid, the others can change size.
+- The page needn't work offline. It may have to fetch a worker again. If it can't, it asks for a
+  reload, and until then the print and the download can lack a layer.
 
 ## The code
 
