@@ -40,7 +40,7 @@ pub fn ratio(notch: Notch) -> Text {
 pub fn masses(notch: Notch) -> Text {
   shares = "Ember {percent(notch, :ember)} · Pearl {percent(notch, :pearl)}"
   landmark = Landmark.all.first_where(it => it.notch == notch) else return shares
-  "{shares} · like {landmark.title}"
+  if landmark == :twins { "{shares} · equal twins" } else { "{shares} · like {landmark.title}" }
 }
 
 // A year is the time that the worlds take to go round each other.

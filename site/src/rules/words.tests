@@ -16,6 +16,7 @@ expect [0, 100, 200, 300].map(notch => ratio(notch))
 
 expect masses(0) == "Ember 99.905% · Pearl 0.095% · like Sun & Jupiter"
 expect masses(250) == "Ember 76.7% · Pearl 23.3%"
+expect masses(300) == "Ember 50.0% · Pearl 50.0% · equal twins"
 
 test "each notch reads differently from the one before" {
   for notch in 1..=300 { expect percent(notch, :pearl) != percent(notch - 1, :pearl) }

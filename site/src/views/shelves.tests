@@ -72,7 +72,7 @@ test "a card that's picked just after the dial has turned is carried to the new 
   tab.click("4 petals: 3 turns counterclockwise round Ember, 0 turns round Pearl")
   wait(100ms)
   expect tab.name_of(css("#print"))
-    == "A print of 7 closed paths. Ember 50.0% · Pearl 50.0% · like Twins"
+    == "A print of 7 closed paths. Ember 50.0% · Pearl 50.0% · equal twins"
 }
 
 test "searching further adds a round, and new masses start the count again" {
