@@ -94,6 +94,9 @@ pub fn advance(worlds: Worlds, start: State, time: F64) -> State {
   while left > 0.0 {
     arc = Arc(worlds, state)
     step = min(arc.duration(), left)
+
+    // A moon that falls straight onto a world's center gets no step, and stays there.
+    if not (step > 0.0) { break }
     state = arc.at(step)
     left -= step
   }

@@ -29,3 +29,8 @@ test "a flight agrees with plain gravity among the fixed stars" (
     expect are_near(advance(worlds, start, 1.5), model.finish, 1e-7)
   }
 }
+
+test "a flight straight into a world's center comes to an end" {
+  finish = advance(Worlds.at(0), State { x: 1.001, y: 0.0, vx: 0.0, vy: -0.001 }, 0.1)
+  expect (finish.x - 1.0).hypot(finish.y) < 1e-6
+}
