@@ -100,6 +100,14 @@ fn hits(worlds: Worlds, world: World, points: [Point]) -> Bool {
   false
 }
 
+// The world that a launch would hit within its period. It's flown through them, as if they were
+// points, so one that's aimed dead at a center can't be flown, and gives none.
+pub fn world_in_the_way(worlds: Worlds, seed: Seed) -> World? {
+  points = Worlds { ..worlds, ember_radius: 0.0, pearl_radius: 0.0 }
+  flight = try fly(points, seed.launch, seed.period)
+  World.all.first_where(world => hits(worlds, world, flight.points))
+}
+
 // A moon that has hardly moved is near its start too, but it hasn't come back from anywhere.
 fn goes_anywhere(launch: Launch, points: [Point]) -> Bool {
   points.any(point => length(point.x - launch.x, point.y) > 0.01)

@@ -1,4 +1,5 @@
 import math { pi, tau }
+import ./samples { Sample }
 
 // With no Pearl to disturb it, a moon can go round Ember in a circle, at a rate that Kepler gives.
 fn circle(radius: F64) -> Seed {
@@ -92,4 +93,13 @@ test "a path that only closes thanks to its rounding isn't called closed" {
 test "a path that strays out of the picture is discarded" {
   expect close(lone, circle(2.85)) is not none
   expect close(lone, circle(2.95)) is none
+}
+
+test "a launch that would hit a world is told which" {
+  worlds = Worlds.at(100)
+  for (x, speed, world) in [(0.3, -0.1, World.ember), (1.03, 0.2, World.pearl)] {
+    expect world_in_the_way(worlds, Seed { launch: Launch { x, speed }, period: 0.3 }) == world
+  }
+
+  expect world_in_the_way(worlds, Sample.eight.seed()) is none
 }

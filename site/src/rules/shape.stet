@@ -62,7 +62,7 @@ pub fn Look.of(orbit: Orbit) -> Look {
   }
 }
 
-fn path_length(points: [Point]) -> F64 {
+pub fn path_length(points: [Point]) -> F64 {
   var total = 0.0
   for i in 1..points.size {
     total += length(points[i].x - points[i - 1].x, points[i].y - points[i - 1].y)
