@@ -1,10 +1,12 @@
 // What someone has chosen for her print. It's saved, and holds launches and not paths, so whatever
 // is read back is flown and checked again before it's drawn.
 import json { Json }
+import ./family { Family }
 import ./flight { Launch }
 import ./orbit { Seed, tolerance }
 import ./ribbon { ThreadCount }
 import ./shape { Look }
+import ./track { Track }
 import ./worlds { Notch }
 
 pub table Ink | title: Str | color: Literal {
@@ -34,7 +36,42 @@ pub fn Origin.is_same_path(self, other: Origin) -> Bool {
     and (@seed.period - other.seed.period).abs() <= tolerance
 }
 
-pub data Layer { origin: Origin, name: Text, ink: Ink, threads: ThreadCount }
+// Where a Size slider stands: the path that its stops are worked out from, and the stop's number.
+pub data Setting { start: Origin, stop: Int }
+
+// The stop's own launch and name are kept too, so that a layer needn't wait for its slider.
+pub data Slide { setting: Setting, seed: Seed, name: Text }
+
+// `origin` and `name` are those of the path that was picked, wherever it has been slid to.
+pub data Layer { origin: Origin, name: Text, ink: Ink, threads: ThreadCount, slide: Slide? = none }
+
+// The path that the layer follows the dial from.
+pub fn Layer.path(self) -> Origin {
+  slide = @slide else return @origin
+  Origin { notch: slide.setting.start.notch, seed: slide.seed }
+}
+
+// The launch of its bright thread. `track` is that of its path, if that has been followed yet.
+pub fn Layer.seed_at(self, notch: Notch, track: Track?) -> Seed? {
+  if @path().notch == notch { @path().seed } else { track?.at(notch) }
+}
+
+// Where the layer was last slid, its slider is as she left it. At other masses, that starts afresh
+// from the path that's shown.
+pub fn Layer.setting_at(self, notch: Notch, track: Track?) -> Setting? {
+  if @slide is some(slide) and slide.setting.start.notch == notch { return slide.setting }
+  Setting { start: Origin { notch, seed: try @seed_at(notch, track) }, stop: 0 }
+}
+
+// `family` has the stops for the setting's start. A layer that's back on the path that was picked
+// has no slide.
+pub fn Layer.slide_to(self, setting: Setting, family: Family) -> Slide? {
+  require family.first() <= setting.stop <= family.last()
+
+  if setting == (Setting { start: @origin, stop: 0 }) { return none }
+  stop = family.at(setting.stop)
+  Slide { setting, seed: stop.seed, name: stop.name }
+}
 
 pub const most_layers = 8
 
@@ -54,7 +91,7 @@ pub fn Design.blank(notch: Notch) -> Design {
   Design { title: "Lace around two worlds", notch, layers: [] }
 }
 
-// The layer that has this path, whichever search found it.
+// The layer that was picked as this path, whichever search found it.
 pub fn Design.layer(self, origin: Origin) -> read Layer? {
   @layers.first_where(it => it.origin.is_same_path(origin))
 }
@@ -82,8 +119,8 @@ pub fn Design.add(edit self, layer: Layer) -> Bool {
   true
 }
 
-// Adds the layer, or gives its ink and threads to the one that has its path. Returns false if
-// there's no room.
+// Adds the layer, or gives its ink, threads and slide to the one that has its origin's path.
+// Returns false if there's no room.
 pub fn Design.put(edit self, layer: Layer) -> Bool {
   claim result
     == old (@layers.size < most_layers or @layers.any(it => it.origin.is_same_path(layer.origin)))
@@ -92,7 +129,8 @@ pub fn Design.put(edit self, layer: Layer) -> Bool {
       identical(it, layer)
         or (it.origin.is_same_path(layer.origin)
           and it.ink == layer.ink
-          and it.threads == layer.threads)
+          and it.threads == layer.threads
+          and identical(it.slide, layer.slide))
     }
   }
 
@@ -104,6 +142,7 @@ pub fn Design.put(edit self, layer: Layer) -> Bool {
   at = @layers.find_where(it => it.origin.is_same_path(layer.origin)) else return @add(layer)
   @layers[at].ink = layer.ink
   @layers[at].threads = layer.threads
+  @layers[at].slide = layer.slide
   true
 }
 
@@ -125,6 +164,16 @@ pub fn Design.restyle(edit self, origin: Origin, ink: Ink, threads: ThreadCount)
   at = @layers.find_where(it => it.origin == origin) else return
   @layers[at].ink = ink
   @layers[at].threads = threads
+}
+
+pub fn Design.set_slide(edit self, origin: Origin, slide: Slide?) {
+  claim @layers.size == old @layers.size
+  claim every i, layer in old @layers {
+    identical(@layers[i], if layer.origin == origin { Layer { ..layer, slide } } else { layer })
+  }
+
+  at = @layers.find_where(it => it.origin == origin) else return
+  @layers[at].slide = slide
 }
 
 // The print that a first visit begins with.

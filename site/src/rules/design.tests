@@ -2,6 +2,7 @@ import json
 import ./orbit { Orbit, close }
 import ./samples { Sample }
 import ./search { Speeds, search_spot }
+import ./track { follow }
 import ./worlds { Worlds }
 
 fn origin(notch: Notch) -> Origin { Origin { notch, seed: Sample.bean.seed() } }
@@ -87,4 +88,63 @@ test "a print knows its paths from all others, whichever speeds they're found wi
   }
 
   expect same_count >= 20
+}
+
+// Moves a layer's slider by this many stops, at a notch, as the page does.
+fn slid(layer: Layer, notch: Notch, count: Int) -> Layer {
+  track = follow(layer.path().notch, layer.path().seed)
+  from = layer.setting_at(notch, track) else panic("it's drawn there")
+  family = Family.of(Worlds.at(notch), from.start.seed) else panic("it closes")
+  Layer { ..layer, slide: layer.slide_to(Setting { ..from, stop: from.stop + count }, family) }
+}
+
+fn saved_and_read(layer: Layer) -> Layer {
+  json.decode<Design>(json.encode(Design { title: "", notch: 100, layers: [layer] })).layers[0]
+}
+
+test "a stop gives the same path by any route, and stop 0 is the path that was picked" {
+  set_time_limit(120s)
+  blue = starter_layers[2]
+  five = slid(blue, 100, 5)
+  expect five.path() != blue.path() and five.path().notch == 100
+  expect slid(saved_and_read(slid(blue, 100, -20)), 100, 25) == five
+  expect slid(saved_and_read(five), 100, -5) == blue
+}
+
+test "sliding at other masses starts from the path that's shown there" {
+  set_time_limit(120s)
+  five = slid(starter_layers[2], 100, 5)
+  shown = follow(100, five.path().seed)?.at(300) else panic("it goes this far")
+  expect slid(five, 300, 0).path() == Origin { notch: 300, seed: shown }
+  expect slid(five, 300, 2).slide?.setting.start.seed == shown
+}
+
+test "a layer has no slider where it's lost, or hasn't been followed to" {
+  eight = Layer { ..starter_layers[0], origin: Origin { notch: 100, seed: Sample.eight.seed() } }
+  expect eight.setting_at(300, follow(100, Sample.eight.seed())) is none
+  expect eight.setting_at(101, none) is none
+  expect eight.setting_at(100, none) == Setting { start: eight.origin, stop: 0 }
+}
+
+test "a slid layer is still known by its pick, and is put back as slid" {
+  blue = starter_layers[2]
+  small = slid(blue, 100, -40)
+  expect small.slide?.name == "Ring" and (small.ink, small.threads) == (blue.ink, blue.threads)
+
+  var design = Design.starter()
+  design.set_slide(blue.origin, small.slide)
+  expect design.layers == [starter_layers[0], starter_layers[1], small, starter_layers[3]]
+  expect design.layer(blue.origin) == small and design.layer(small.path()) is none
+
+  var picked_again = Design.starter()
+  expect picked_again.put(small) and picked_again == design
+}
+
+test "a design that was saved before there were slides opens as it did" {
+  design = json.decode<Design>(
+    `{"title":"Old","notch":120,"layers":[{"origin":{"notch":100,"seed":{"launch":`
+      + `{"x":0.55,"speed":1.091214385686648},"period":5.872700118801458}},`
+      + `"name":"Bean","ink":"sky","threads":13}]}`
+  )
+  expect design.layers == [starter_layers[2]] and design.layers[0].path() == design.layers[0].origin
 }
