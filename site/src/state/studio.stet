@@ -2,7 +2,7 @@
 import storage
 import worker
 import widgets/toasts
-import ../rules/design { Design, Ink, Layer, Origin, most_layers }
+import ../rules/design { Design, Ink, Layer, Origin, Slide, most_layers }
 import ../rules/lace { Lace, Order, Strand }
 import ../rules/ribbon { ThreadCount }
 import ../rules/shape { Look }
@@ -39,7 +39,7 @@ pub fn set_title(to: Str) { @saved.change(it => it.title = to) }
 // Puts a path in the print, or takes it out if it's there.
 pub fn toggle_layer(origin: Origin, look: Look) {
   if copy @design.layer(origin) is some(layer) {
-    return remove_layers([layer], "{look.name()} was removed.")
+    return remove_layers([layer], "{name_of(layer)} was removed.")
   }
 
   if not put_layer(@design.new_layer(origin, look)) {
@@ -76,25 +76,35 @@ pub fn restyle(origin: Origin, ink: Ink, threads: ThreadCount) {
   @saved.change(it => it.restyle(origin, ink, threads))
 }
 
-// Each layer's track, by the key of its origin. It's none for a saved launch that doesn't close.
+pub fn set_slide(origin: Origin, slide: Slide?) { @saved.change(it => it.set_slide(origin, slide)) }
+
+// A path can change its shape as it's slid or as the dial turns, and its name follows.
+pub fn name_of(layer: Layer) -> Text {
+  @lace.strand(layer.origin)?.look.name() else layer.slide?.name else layer.name
+}
+
+// Each layer's track, by the key of its path. It's none for a saved launch that doesn't close.
 var tracks = Map<Text, Track?>()
 
-pub fn is_followed(origin: Origin) -> Bool { @tracks.has(origin.key()) }
-pub fn track_of(origin: Origin) -> Track? { try @tracks.get(origin.key()) }
+pub fn is_followed(layer: Layer) -> Bool { @tracks.has(layer.path().key()) }
+pub fn track_of(layer: Layer) -> Track? { try @tracks.get(layer.path().key()) }
 
-live unfollowed =
-  @design.layers.map(layer => layer.origin).filter(origin => not is_followed(origin))
+live unfollowed = @design.layers.filter(layer => not is_followed(layer)).map(layer => layer.path())
 
 task keep_following {
   loop {
     await until not @unfollowed.is_empty() and not @has_lost_workers
-    _ = await all_of(copy @unfollowed, origin => await follow_layer(origin))
+
+    // A drag passes through many paths. The one that was picked is kept for Reset.
+    keys = @design.layers.flat_map(layer => [layer.path().key(), layer.origin.key()])
+    @tracks.retain((key, _) => keys.has(key))
+    _ = await all_of(copy @unfollowed, path => await follow_path(path))
   }
 }
 
-fn follow_layer(origin: Origin) {
-  found = await worker.run(() => follow(origin.notch, origin.seed)) else return lose_workers()
-  @tracks[origin.key()] = found
+fn follow_path(path: Origin) {
+  found = await worker.run(() => follow(path.notch, path.seed)) else return lose_workers()
+  @tracks[path.key()] = found
 }
 
 data Pattern { notch: Notch, orders: List<Order> }
@@ -111,9 +121,8 @@ pub live is_complete = @is_up_to_date and @unfollowed.is_empty()
 
 // A layer has no order where its path can't be followed.
 fn order_for(layer: Layer) -> Order? {
-  origin = layer.origin
-  seed = if origin.notch == @notch { origin.seed } else { try (try track_of(origin)).at(@notch) }
-  Order { origin, seed, threads: layer.threads }
+  seed = try layer.seed_at(@notch, track_of(layer))
+  Order { origin: layer.origin, seed, threads: layer.threads }
 }
 
 // A weaving is always finished before the next begins, so the print keeps moving while the dial

@@ -111,7 +111,7 @@ view Dial() {
     <path class="rim" d={arc(0, last_notch, rim)}/>
     <path class="ticks" d={ticks()}/>
     for i, layer in studio.design.layers key layer.origin.key() {
-      if studio.track_of(layer.origin) is some(track) {
+      if studio.track_of(layer) is some(track) {
         <path
           class="span"
           d={arc(track.first, track.last(), rim - 16.0 - 4.5 * F64(i))}

@@ -22,6 +22,7 @@ small { font-size: 0.8rem; color: var(--faint); }
 .more { grid-column: 2; display: flex; align-items: center; gap: 0.6rem; }
 .more input { flex: 1; min-width: 0; min-height: 0; --ring: var(--ink); }
 .count { width: 4.4rem; text-align: end; white-space: nowrap; font-variant-numeric: tabular-nums; }
+.reset { grid-area: 3 / 2 / auto / 4; justify-self: end; margin-inline-end: 0.4rem; font-size: 0.8rem; }
 
 .swatch {
   display: inline-block;

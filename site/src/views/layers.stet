@@ -34,9 +34,7 @@ pub view Layers() {
 
 view Row(layer: Layer) {
   live strand = studio.lace.strand(layer.origin)
-
-  // A path can change its shape as the dial turns, and its name follows.
-  live name = @strand?.look.name() else layer.name
+  live name = studio.name_of(layer)
 
   <li class="layer" class.resting={@strand is none} style.--ink={layer.ink.color}>
     <InkPicker layer={layer} name={@name}/>
@@ -71,6 +69,15 @@ view Row(layer: Layer) {
       }
     </div>
     if @strand is some(strand) { <Figures strand={strand} name={@name}/> }
+    if layer.slide is not none {
+      <button
+        class="link reset"
+        aria-label="Reset {@name}"
+        on.click={studio.set_slide(layer.origin, none)}
+      >
+        "Reset"
+      </button>
+    }
   </li>
 }
 
@@ -95,7 +102,7 @@ view InkPicker(layer: Layer, name: Str) {
 
 // Says why a layer isn't in the print just now.
 view Absence(layer: Layer) {
-  if studio.track_of(layer.origin) is some(track) and track.at(studio.notch) is none {
+  if studio.track_of(layer) is some(track) and track.at(studio.notch) is none {
     nearest = studio.notch.clamp(track.first, track.last())
     <small>
       "Lost at these masses. "
@@ -103,7 +110,7 @@ view Absence(layer: Layer) {
         "Turn to {words.ratio(nearest)}"
       </button>
     </small>
-  } else if studio.is_followed(layer.origin) and studio.track_of(layer.origin) is none {
+  } else if studio.is_followed(layer) and studio.track_of(layer) is none {
     <small>"This saved path doesn't close."</small>
   } else {
     <small>"Weaving…"</small>

@@ -1,6 +1,6 @@
 import json
 import test_tabs { BrowserTab, css, role, wait }
-import ./visits { design_of, open_with, path_count }
+import ./visits { design_of, open_with, path_count, slid_to_left_end }
 import ../rules/design { Design, Layer, Origin, most_layers }
 import ../rules/samples { Sample }
 
@@ -129,4 +129,23 @@ test "two tabs that change the print keep each other's work" {
   wait(100ms)
   expect names(tab) == ["Wreath"] and names(other) == ["Wreath"]
   expect tab.attribute("Mass dial", "aria-valuenow") == "0"
+}
+
+test "a slid layer follows the dial from its new path, and Reset works where that's lost" {
+  set_time_limit(120s)
+  tab = open_with(design_of([:four_petals]))
+  whole_dial = "M 34.0 146.0 A 116 116 0 0 1 266.0 146.0"
+  expect tab.attribute(css(".span"), "d") == whole_dial and not tab.is_visible("Reset 4 petals")
+
+  tab.store(:local, "design", json.encode(slid_to_left_end(design_of([:four_petals]), 0)))
+  wait(100ms)
+  expect tab.attribute(css(".span"), "d") == "M 34.0 146.0 A 116 116 0 0 1 166.9 31.2"
+  tab.click("Twins")
+  wait(100ms)
+  expect path_count(tab) == 0 and tab.has_text(css(".resting"), "Lost at these masses.")
+
+  tab.click("Reset 4 petals")
+  wait(100ms)
+  expect path_count(tab) == 1 and tab.attribute(css(".span"), "d") == whole_dial
+  expect saved_layers(tab) == design_of([:four_petals]).layers
 }

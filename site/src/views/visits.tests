@@ -1,8 +1,10 @@
 // Ways for page tests to begin.
 import json
 import test_tabs { BrowserTab, TestFile, css, open_blank_tab, wait }
-import ../rules/design { Design, Layer, Origin }
+import ../rules/design { Design, Layer, Origin, Setting }
+import ../rules/family { Family }
 import ../rules/samples { Sample }
+import ../rules/worlds { Worlds }
 
 // Opens the page with this design saved. The speeds are all the same, so the search is over at
 // once.
@@ -26,6 +28,15 @@ pub fn design_of(samples: [Sample], notch: Int = 100) -> Design {
     _ = design.add(Layer { ..layer, threads: 1 })
   }
 
+  design
+}
+
+// The design with one of its layers slid to the left end, at the masses where it was picked.
+pub fn slid_to_left_end(take design: Design, at: Int) -> Design {
+  layer = copy design.layers[at]
+  family = Family.of(Worlds.at(layer.origin.notch), layer.origin.seed) else panic("it closes")
+  setting = Setting { start: layer.origin, stop: family.first() }
+  design.set_slide(layer.origin, layer.slide_to(setting, family))
   design
 }
 
