@@ -1,6 +1,8 @@
 // How the page words its figures.
 import math { tau }
+import ./family { Family }
 import ./orbit { Orbit }
+import ./shape { Bounds }
 import ./worlds { Landmark, Notch, World, Worlds }
 
 // How often a path winds round each world, as in "Ember 3↺ · Pearl 0".
@@ -45,6 +47,17 @@ pub fn masses(notch: Notch) -> Text {
 
 // A year is the time that the worlds take to go round each other.
 pub fn lap_time(orbit: Orbit) -> Text { "{(orbit.seed.period / tau).to_fixed(2)} of their years" }
+
+pub fn height(bounds: Bounds) -> Text { "{(2.0 * bounds.top).to_fixed(2)} tall" }
+
+// Why a slider ends at this stop. It's empty for a stop that isn't an end.
+pub fn slider_end(family: Family, stop: Int) -> Text {
+  if stop == family.first() and family.left.hit is some(world) { return would_hit(world) }
+  if stop == family.last() and family.right.hit is some(world) { return would_hit(world) }
+  if stop == family.first() or stop == family.last() { "It goes no farther" } else { "" }
+}
+
+fn would_hit(world: World) -> Text { "It would hit {world.title}" }
 
 // A number below 1, as in "3 × 10⁻¹²". It's rounded up, so a gap never looks smaller than it is.
 pub fn tiny(number: F64) -> Text {

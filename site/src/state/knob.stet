@@ -11,6 +11,8 @@ pub fn turn_to(notch: Int) {
   studio.set_notch(notch.clamp(0, last_notch))
 }
 
+pub fn stop_sweep() { @is_sweeping = false }
+
 pub fn toggle_sweep() { @is_sweeping = not @is_sweeping }
 
 // This waits for each notch to be drawn, so a slow device goes slowly rather than skipping.

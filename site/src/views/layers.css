@@ -4,7 +4,7 @@ ul { display: grid; gap: 0.35rem; margin: 0; padding: 0; list-style: none; }
 
 .layer {
   display: grid;
-  grid-template-columns: auto minmax(0, 1fr) auto;
+  grid-template-columns: auto minmax(0, 1fr) 2.5rem;
   align-items: center;
   column-gap: 0.25rem;
   min-height: 4.4rem;
@@ -22,7 +22,8 @@ small { font-size: 0.8rem; color: var(--faint); }
 .more { grid-column: 2; display: flex; align-items: center; gap: 0.6rem; }
 .more input { flex: 1; min-width: 0; min-height: 0; --ring: var(--ink); }
 .count { width: 4.4rem; text-align: end; white-space: nowrap; font-variant-numeric: tabular-nums; }
-.reset { grid-area: 3 / 2 / auto / 4; justify-self: end; margin-inline-end: 0.4rem; font-size: 0.8rem; }
+.layer > :global(button) { justify-self: center; }
+.reset { grid-area: 3 / 3; align-self: end; min-height: 2rem; font-size: 0.8rem; }
 
 .swatch {
   display: inline-block;

@@ -1,12 +1,14 @@
 // The list of the print's layers.
 import icons { Icon }
 import widgets/menus
+import ./size { Size }
 import ../rules/design { Ink, Layer }
 import ../rules/lace { Strand }
 import ../rules/orbit { tolerance }
 import ../rules/ribbon { most_threads }
 import ../rules/words
 import ../state/knob
+import ../state/sizer
 import ../state/studio
 
 pub view Layers() {
@@ -68,13 +70,12 @@ view Row(layer: Layer) {
         <Absence layer={layer}/>
       }
     </div>
-    if @strand is some(strand) { <Figures strand={strand} name={@name}/> }
+    if @strand is some(strand) {
+      <Figures strand={strand} name={@name}/>
+      <Size layer={layer} strand={strand} name={@name}/>
+    }
     if layer.slide is not none {
-      <button
-        class="link reset"
-        aria-label="Reset {@name}"
-        on.click={studio.set_slide(layer.origin, none)}
-      >
+      <button class="link reset" aria-label="Reset {@name}" on.click={sizer.reset(layer.origin)}>
         "Reset"
       </button>
     }

@@ -1,0 +1,215 @@
+import json
+import test_tabs { BrowserTab, css, open_tab, wait }
+import ./visits { design_of, open_with, path_count }
+import ../rules/design { Design }
+
+with test_tabs
+
+// The layers of a first visit's print, by their places in the list.
+const gold = 1
+const violet = 2
+const blue = 3
+const pink = 4
+
+fn part(row: Int, selector: Str) -> Text { css(".layer:nth-child({row}) {selector}") }
+fn slider(row: Int) -> Text { part(row, ".size input") }
+
+fn text(tab: BrowserTab, row: Int, selector: Str) -> Text {
+  tab.texts(part(row, selector)).join("")
+}
+
+fn note(tab: BrowserTab, row: Int) -> Text { text(tab, row, ".remark") }
+
+fn height(tab: BrowserTab, row: Int) -> F64 {
+  text(tab, row, ".height span").cut(' ').0.to_float() else panic("it has no height")
+}
+
+fn saved(tab: BrowserTab) -> Design { json.decode<Design>(tab.stored(:local, "design") else "") }
+
+fn open_worked_out(design: Design) -> BrowserTab {
+  tab = open_with(design)
+  wait(1s)
+  tab
+}
+
+fn press(tab: BrowserTab, row: Int, key: Str, times: Int = 1) {
+  for _ in 0..times { tab.press_in(slider(row), key) }
+  wait(100ms)
+}
+
+fn turn_to(tab: BrowserTab, landmark: Str) {
+  tab.click(landmark)
+  wait(1s)
+}
+
+fn figures(tab: BrowserTab, row: Int) -> List<Text> {
+  tab.click(part(row, "[aria-label^=Figures]"))
+  shown = tab.texts(part(row, "dd"))
+  tab.press("escape")
+  shown
+}
+
+test "each end of a slider says why it's there, and the other layers stay as they were" {
+  set_time_limit(240s)
+  tab = open_worked_out(Design.starter())
+  others = [gold, violet, pink].map(row => figures(tab, row))
+  expect height(tab, blue) == 1.65 and note(tab, blue) == ""
+  press(tab, blue, "end")
+  expect height(tab, blue) > 3.0 and note(tab, blue) == "It would hit Ember"
+  press(tab, blue, "home")
+  expect height(tab, blue) < 0.15 and note(tab, blue) == "It would hit Pearl"
+  expect text(tab, blue, "b") == "Ring" and text(tab, blue, ".title small") == "Ember 0 · Pearl 1↻"
+  expect tab.attribute("Size of Ring", "aria-valuetext") == "0.05 tall. It would hit Pearl"
+  expect (saved(tab).layers[2].ink, saved(tab).layers[2].threads) == (:sky, 13)
+  expect [gold, violet, pink].map(row => figures(tab, row)) == others
+
+  expect height(tab, pink) == 1.59
+  press(tab, pink, "home")
+  expect height(tab, pink) < 0.15 and note(tab, pink) == "It goes no farther"
+
+  // A key that's pressed at an end isn't counted.
+  press(tab, pink, "left")
+  press(tab, pink, "right")
+  expect note(tab, pink) == ""
+}
+
+test "a stop gives the same path after a reload and a turn of the dial" {
+  set_time_limit(240s)
+  tab = open_worked_out(Design.starter())
+  at_first = figures(tab, blue)
+  press(tab, blue, "right", times: 5)
+  slid = figures(tab, blue)
+  expect slid != at_first and height(tab, blue) > 1.75
+  tab.reload()
+  turn_to(tab, "Twins")
+  turn_to(tab, "Earth & Moon")
+  expect figures(tab, blue) == slid and tab.value(slider(blue)) == "5"
+  press(tab, blue, "left", times: 5)
+  expect figures(tab, blue) == at_first and at_first[0] == "1.091"
+  expect text(tab, blue, ".count") == "13 threads" and saved(tab) == Design.starter()
+}
+
+test "a slid layer that's lost has no slider, but keeps its new name and its Reset" {
+  set_time_limit(240s)
+  tab = open_worked_out(Design.starter())
+  expect height(tab, gold) == 1.14
+  press(tab, gold, "home")
+  press(tab, violet, "end")
+  expect height(tab, gold) > 1.33 and note(tab, gold) == "It would hit Ember"
+  turn_to(tab, "Twins")
+  expect tab.has_text(part(gold, ".more"), "Lost at these masses") and tab.count(slider(gold)) == 0
+  expect tab.texts(css(".resting b")) == ["4 petals", "Knot"]
+  tab.click("Reset 4 petals")
+  wait(1s)
+  expect tab.count(slider(gold)) == 1 and path_count(tab) == 31
+}
+
+test "a layer that's slid at other masses is as she left it when she comes back" {
+  set_time_limit(240s)
+  tab = open_worked_out(Design.starter())
+  turn_to(tab, "Twins")
+  expect tab.name_of(css("#print")).ends_with("equal twins")
+  expect text(tab, blue, "b") == "Ring" and height(tab, blue) == 0.81
+  press(tab, blue, "home")
+  expect height(tab, blue) < 0.25 and note(tab, blue) == "It would hit Pearl"
+  press(tab, blue, "end")
+  expect height(tab, blue) > 3.5 and note(tab, blue) == "It would hit Ember"
+
+  tab.type(slider(blue), "30")
+  wait(100ms)
+  left = (figures(tab, blue), tab.stored(:local, "design"))
+  expect height(tab, blue).is_near(2.0, 0.021)
+  turn_to(tab, "Earth & Moon")
+  expect height(tab, blue) > 2.0 and tab.value(slider(blue)) == "0"
+  turn_to(tab, "Twins")
+  expect (figures(tab, blue), tab.stored(:local, "design")) == left
+  expect tab.value(slider(blue)) == "30"
+}
+
+test "the print follows a drag, by a pointer or by a finger" {
+  set_time_limit(120s)
+  tab = open_worked_out(design_of([:bean]))
+  box = tab.bounding_box(slider(1))
+  (start, y) = (0.43 * box.width, box.height / 2.0)
+  is_finger = each(false, true)
+  if is_finger {
+    tab.finger_down(slider(1), start, y)
+  } else {
+    tab.point_at(slider(1), start, y)
+    tab.pointer_down()
+  }
+
+  var heights: List<F64> = [1.65]
+  for along in [0.6, 0.8, 1.0] {
+    x = along * box.width
+    if is_finger { tab.finger_move(slider(1), x, y) } else { tab.point_at(slider(1), x, y) }
+    wait(100ms)
+    expect height(tab, 1) > heights[heights.size - 1] + 0.2 and tab.bounding_box(slider(1)) == box
+    heights.push(height(tab, 1))
+  }
+
+  expect note(tab, 1) == "It would hit Ember"
+}
+
+test "a slider that's moved while its stops are worked out takes effect when they are" {
+  set_time_limit(120s)
+  tab = open_with(design_of([:bean]))
+  expect note(tab, 1) == "Finding sizes…"
+  tab.press_in(slider(1), "end")
+  expect height(tab, 1) == 1.65
+  wait(1s)
+  expect height(tab, 1) > 3.0 and tab.value(slider(1)) == "59"
+
+  // It's forgotten if the dial is turned first.
+  tab.click("Reset Bean")
+  tab.click("Twins")
+  wait(50ms)
+  tab.press_in(slider(1), "end")
+  turn_to(tab, "Pluto & Charon")
+  turn_to(tab, "Twins")
+  expect saved(tab) == design_of([:bean]) and height(tab, 1) == 0.81
+}
+
+test "moving a slider stops the dial from turning by itself, and slides from there" {
+  set_time_limit(120s)
+  tab = open_worked_out(design_of([:bean]))
+  tab.click("Turn by itself")
+  wait(300ms)
+  expect note(tab, 1) == "Finding sizes…"
+  if each(false, true) { tab.type(slider(1), "2") } else { press(tab, 1, "right", times: 2) }
+  notch = tab.attribute("Mass dial", "aria-valuenow") else ""
+  wait(1s)
+  expect tab.is_visible("Turn by itself") and tab.attribute("Mass dial", "aria-valuenow") == notch
+  setting = saved(tab).layers[0].slide?.setting else panic("it was slid")
+  expect notch != "100" and "{setting.start.notch}" == notch and setting.stop == 2
+}
+
+test "two layers that are slid onto one path both stay" {
+  set_time_limit(120s)
+  tab = open_worked_out(design_of([:bean]))
+  press(tab, 1, "right")
+  var design = saved(tab)
+  first = copy design.layers[0]
+  expect design.add(Layer { ..first, origin: first.path(), ink: :mint, slide: none })
+  tab.store(:local, "design", json.encode(design))
+  tab.reload()
+  wait(1s)
+  expect path_count(tab) == 2 and figures(tab, 1) == figures(tab, 2)
+  tab.click(part(2, "[aria-label^=Remove]"))
+  expect saved(tab).layers == [first]
+}
+
+test "two tabs that slide at the same time keep each other's work" {
+  set_time_limit(120s)
+  tab = open_with(design_of([:bean, :ring]))
+  other = open_tab("/")
+  wait(100ms)
+  tab.press_in(slider(1), "right")
+  other.press_in(slider(2), "left")
+  wait(1s)
+  other.press_in(slider(1), "right")
+  wait(100ms)
+  for it in [tab, other] {
+    expect [1, 2].map(row => it.value(slider(row))) == ["2", "-1"]
+  }
+}
