@@ -2,10 +2,10 @@
 import json
 import test_tabs { BoundingBox, BrowserTab, TestColor, css, wait }
 import ./picture { Picture }
-import ./visits { design_of, download_file, open_with }
+import ./visits { design_of, download_file, open_with, slid_to_left_end }
 import ../rules/design { Design }
 import ../rules/model { fly_slowly }
-import ../rules/orbit { Orbit }
+import ../rules/orbit { Orbit, close }
 import ../rules/ribbon { weave }
 import ../rules/samples { Sample }
 import ../rules/track { follow }
@@ -133,6 +133,31 @@ test "each line of the legend reads as its layer's does alone, and like no other
       }
     }
   }
+}
+
+test "the download has a slid layer's new path, and its new name" {
+  set_time_limit(120s)
+  var design = design_of([:bean])
+  design.restyle(design.layers[0].origin, :sky, 1)
+  tab = open_with(design)
+  wait(1s)
+  as_picked = download(tab)
+  tab.press_in("Size of Bean", "home")
+  picture = download(tab)
+
+  // The ring is within the worlds' own bounds, so the picture spans from -0.1 to 1.1.
+  seed = slid_to_left_end(design, 0).layers[0].path().seed
+  ring = close(Worlds.at(100), seed) else panic("a stop closes")
+  scale = 2.4 * 860.0 / 1.2
+  for part in [0.1, 0.4, 0.9] {
+    (x, y) = place_on(ring, part)
+    thread = color_near(picture, 2.4 * 70.0 + (x + 0.1) * scale, 2.4 * 510.0 - y * scale)
+    expect (x - 1.0).hypot(y) < 0.075 and thread.b > 240 and thread.r < 170
+  }
+
+  name = name_at(picture, 828, 2767)
+  expect reads_like(name, name_at(print_of(tab, design_of([:ring])), 828, 2767))
+  expect not reads_like(name, name_at(as_picked, 828, 2767))
 }
 
 fn title_of(picture: Picture) -> List<Int> { patch(picture, 100, 2380, 2200, 120) }

@@ -2,17 +2,19 @@
 // layout.
 import test_tabs { BrowserTab, TestColor, css, wait }
 import ./visits { design_of, open_with }
+import ../rules/family { Family }
 import ../rules/model { fly_slowly }
 import ../rules/motion { State }
 import ../rules/samples { Sample }
+import ../rules/worlds { Worlds }
 
 with test_tabs
 
 // With just the ring, the picture spans from -0.575 to 1.1, over 860 of the print's 1000 units.
-fn color_near(tab: BrowserTab, canvas: Str, x: F64, y: F64) -> TestColor {
+fn color_near(tab: BrowserTab, canvas: Str, x: F64, y: F64, left: F64 = -0.575) -> TestColor {
   pixel = tab.bounding_box(css("#print")).width / 1000.0
-  scale = 860.0 / 1.675
-  (across, down) = (pixel * (70.0 + (x + 0.575) * scale), pixel * (510.0 - y * scale))
+  scale = 860.0 / (1.1 - left)
+  (across, down) = (pixel * (70.0 + (x - left) * scale), pixel * (510.0 - y * scale))
   around = [(0.0, 0.0), (0.5, 0.0), (-0.5, 0.0), (0.0, 0.5), (0.0, -0.5)]
   colors = around.map(((dx, dy)) => tab.color_at(css(canvas), across + dx, down + dy))
   colors.max_by(it => it.a * (it.r + it.g + it.b)) else TestColor {}
@@ -85,6 +87,22 @@ test "a moon keeps its place in its lap when the dial turns" {
   place =
     fly_slowly(0.1085, State { x: -0.571135, y: 0.0, vx: 0.0, vy: 1.810267 }, lap * 1.955559).finish
   expect color_near(tab, "#overlay", place.x, place.y).a > 50
+}
+
+test "a moon moves to its layer's slid path" {
+  set_time_limit(120s)
+  tab = open_with(design_of([:ring]))
+  wait(1s)
+  tab.type("Size of Ring", "-10")
+  wait(100ms)
+  tab.click("Moons")
+  wait(700ms)
+
+  // The ring is 0.2 smaller all round, so the picture spans from its new launch to 1.1.
+  seed = Family.of(Worlds.at(100), Sample.ring.seed())?.at(-10).seed else panic("it closes")
+  place = fly_slowly(0.01215, seed.launch.state(), 0.47).finish
+  expect seed.launch.x.is_near(-0.375, 0.02)
+  expect color_near(tab, "#overlay", place.x, place.y, left: seed.launch.x).a > 150
 }
 
 test "a card's path is glimpsed on the print while the pointer is on it" {

@@ -1,6 +1,6 @@
 import json
 import test_tabs { BrowserTab, css, wait }
-import ./visits { design_of, open_with, path_count }
+import ./visits { design_of, open_with, path_count, slid_to_left_end }
 import ../rules/design { Design }
 import ../rules/gallery { Batch, Gallery }
 import ../rules/model { fly_slowly }
@@ -162,4 +162,22 @@ test "an Undo that finds the print full can be tried again once there's room" {
   wait(1m)
   tab.click("Undo")
   expect tab.is_visible("Remove Horseshoe")
+}
+
+fn open_shelf(tab: BrowserTab, title: Str) { tab.click(css("[role=tab]", showing: title)) }
+
+test "a slid layer's card stays ticked and removes it, and Undo brings it back as slid" {
+  set_time_limit(120s)
+  design = slid_to_left_end(design_of([:bean]), 0)
+  tab = open_with(design)
+  search_between(tab, 105, 115)
+  open_shelf(tab, "Beans")
+  ticked = css(".shelf [aria-pressed=true]")
+  expect tab.name_of(ticked) == "Bean: 0 turns round Ember, 1 turn clockwise round Pearl"
+  tab.click(ticked)
+  expect tab.count(css(".layer")) == 0 and tab.is_visible("Ring was removed.")
+  tab.click("Undo")
+  wait(100ms)
+  expect tab.texts(css(".layer b")) == ["Ring"] and tab.count(ticked) == 1
+  expect json.decode<Design>(tab.stored(:local, "design") else "") == design
 }
