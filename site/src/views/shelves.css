@@ -38,5 +38,5 @@ button:hover { background: #141a38; }
 button[aria-pressed="true"] { box-shadow: inset 0 0 0 2px var(--ink); }
 canvas { width: 92%; aspect-ratio: 1; }
 b { font-size: 0.82rem; font-weight: 500; color: var(--cream); }
-button small { font-size: 0.66rem; white-space: nowrap; color: var(--faint); }
+button small, .height { font-size: 0.66rem; white-space: nowrap; color: var(--faint); }
 .tick { position: absolute; top: 0.3rem; right: 0.4rem; color: var(--ink); }

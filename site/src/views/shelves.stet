@@ -72,6 +72,7 @@ view Card(find: Frozen<Find>, origin: Origin) {
   <button
     class="plain"
     aria-label="{find.look.name()}: {words.spoken_label(find.orbit)}"
+    aria-description={words.height(find.look.bounds)}
     aria-pressed={@layer is not none}
     style.--ink={@layer?.ink.color}
     on.click={
@@ -87,5 +88,6 @@ view Card(find: Frozen<Find>, origin: Origin) {
     if @layer is not none { <span class="tick"><Icon name={icons.check}/></span> }
     <b>{find.look.name()}</b>
     <small>{words.label(find.orbit)}</small>
+    <span class="height">{words.height(find.look.bounds)}</span>
   </button>
 }

@@ -1,5 +1,5 @@
 import json
-import test_tabs { BrowserTab, css, wait }
+import test_tabs { BrowserTab, TestColor, css, wait }
 import ./visits { design_of, open_with, path_count, slid_to_left_end }
 import ../rules/design { Design }
 import ../rules/gallery { Batch, Gallery }
@@ -100,11 +100,11 @@ test "a card's picture is of its own path" {
   picture = css("[aria-label^='4 petals: 3 turns counterclockwise round Ember, 0'] canvas")
   side = tab.bounding_box(picture).width
 
-  // The flower is centered on Ember, and its tips are 0.575 away. It fills 106 of 120 units.
-  scale = side * (53.0 / 120.0) / 0.575
+  // The picture spans from the flower's tip at -0.575 to 1.05, over 106 of its 120 units.
+  scale = side * (106.0 / 120.0) / 1.625
   for time in [0.0, 0.8, 2.0, 4.0] {
     place = fly_slowly(0.01215, Sample.four_petals.seed().launch.state(), time).finish
-    (x, y) = (side / 2.0 + place.x * scale, side / 2.0 - place.y * scale)
+    (x, y) = (side * 7.0 / 120.0 + (place.x + 0.575) * scale, side / 2.0 - place.y * scale)
     expect [-1.0, -0.5, 0.0, 0.5, 1.0].any(dx => tab.color_at(picture, x + dx, y).a > 150)
   }
 
@@ -180,4 +180,57 @@ test "a slid layer's card stays ticked and removes it, and Undo brings it back a
   wait(100ms)
   expect tab.texts(css(".layer b")) == ["Ring"] and tab.count(ticked) == 1
   expect json.decode<Design>(tab.stored(:local, "design") else "") == design
+}
+
+// The 240 pixels of a row of a card's picture, which is `y` of its 120 units down.
+fn colors_across(tab: BrowserTab, picture: Str, y: F64) -> List<TestColor> {
+  unit = tab.bounding_box(picture).width / 120.0
+  List.filled_by(240, x => tab.color_at(picture, (F64(x) + 0.5) * unit / 2.0, y * unit))
+}
+
+fn is_ember(color: TestColor) -> Bool { color == TestColor { r: 255, g: 157, b: 66, a: 255 } }
+fn is_pearl(color: TestColor) -> Bool { color == TestColor { r: 169, g: 212, b: 255, a: 255 } }
+fn is_path(color: TestColor) -> Bool { color.a > 100 and color.b > 200 and color.r > 180 }
+
+// Where a path's outermost crossings of the line are, by the worlds that are drawn on it.
+fn reach_across(colors: [TestColor]) -> (F64, F64) {
+  (ember, pearl) = (middle_of(colors, is_ember), middle_of(colors, is_pearl))
+  left = colors.find_where(is_path) else panic("there's no path")
+  right = colors.find_last_where(is_path) else panic("there's no path")
+  ((F64(left) - ember) / (pearl - ember), (F64(right) - ember) / (pearl - ember))
+}
+
+fn middle_of(colors: [TestColor], is_world: fn(TestColor) -> Bool) -> F64 {
+  first = colors.find_where(is_world) else panic("a world isn't shown")
+  F64(first + (colors.find_last_where(is_world) else first)) / 2.0
+}
+
+test "a card shows its path beside both worlds, and a tiny one has a close-up too" {
+  set_time_limit(240s)
+  tab = open_with(design_of([]))
+  search_between(tab, 0, 200)
+  open_shelf(tab, "Beans")
+  expect tab.texts(css(".shelf .height")).starts_with(["1.59 tall", "2.74 tall", "0.27 tall"])
+
+  // The pink bean crosses the line at -1.41 and -0.575.
+  (left, right) =
+    reach_across(colors_across(tab, css("[aria-description='1.59 tall'] canvas"), 60.0))
+  expect left.is_near(-1.41, 0.06) and right.is_near(-0.575, 0.06)
+
+  // The tiny one is 0.085 wide, round -0.99. In its lens it's 74 units tall, and half as wide.
+  tiny = css("[aria-description='0.17 tall'] canvas")
+  (tiny_left, tiny_right) = reach_across(colors_across(tab, tiny, 103.0))
+  expect tiny_left.is_near(-1.035, 0.04) and tiny_right.is_near(-0.95, 0.04)
+  lens = colors_across(tab, tiny, 43.0)
+  expect lens[80..86].any(is_path)
+    and lens[154..160].any(is_path)
+    and not lens[90..150].any(is_path)
+
+  for number in 1..=tab.count(css(".shelf li")) {
+    picture = css(".shelf li:nth-child({number}) canvas")
+    expect [60.0, 103.0].any(y => {
+      colors = colors_across(tab, picture, y)
+      colors.any(is_ember) and colors.any(is_pearl) and colors.any(is_path)
+    })
+  }
 }
