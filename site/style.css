@@ -99,9 +99,19 @@ dialog { width: min(36rem, 100vw - 2rem); }
   .gallery { min-height: 80dvh; border-top: 1px solid var(--line); }
 }
 
-/* On a phone, the dial comes right under the print, so that both can be seen at once. */
+/* On a phone, the print sticks to the top, and everything else scrolls under it. */
 @media (max-width: 700px) {
-  .studio { grid-template: "header" "stage" "controls" "gallery" / minmax(0, 1fr); }
-  .stage { position: static; height: auto; padding: 0.9rem 0.75rem 0; }
+  .studio {
+    --print-height: min((100vw - 1.5rem) * 1.25, 62svh);
+    --stuck-height: calc(var(--print-height) * 0.66);
+    display: flex;
+    flex-direction: column;
+  }
+
+  .stage { display: contents; }
+  .controls, .gallery { order: 1; }
   .gallery { border-left: 0; }
+
+  /* Whatever is given the focus is scrolled to below the print. */
+  :is(.controls, .gallery, .tools) * { scroll-margin-top: calc(var(--stuck-height) + 1.5rem); }
 }

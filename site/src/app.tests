@@ -1,4 +1,4 @@
-import test_tabs { css, open_blank_tab, open_tab, role, wait }
+import test_tabs { BrowserTab, css, open_blank_tab, open_tab, role, wait }
 import ./views/visits { design_of, open_with, path_count }
 
 with test_tabs
@@ -40,6 +40,38 @@ test "it fits a phone, a tablet and a small laptop" {
     expect not tab.overflows_horizontally(css("html"))
     print = tab.bounding_box(css("#print"))
     expect print.width > 300.0 and not print.overlaps(tab.bounding_box("Mass dial"))
+  }
+}
+
+// The whole print is in the window, above this control, and nothing lies over its corners.
+fn expect_print_beside(tab: BrowserTab, control: Str) {
+  wait(100ms)
+  (print, box) = (tab.bounding_box(css("#print")), tab.bounding_box(control))
+  expect print.y >= 0.0 and print.x >= 0.0 and print.x + print.width <= 390.0
+  expect print.width > 230.0 and print.y + print.height <= box.y and box.y + box.height <= 801.0
+  for (x, y) in [(2.0, 2.0), (print.width - 2.0, print.height - 2.0)] {
+    tab.point_at(css("#overlay"), x, y)
+  }
+}
+
+test "on a phone, the whole print stays in view while she uses the dial, a layer or a card" {
+  set_time_limit(240s)
+  tab = open_blank_tab()
+  tab.add_touch_screen()
+  tab.set_reduced_motion(true)
+  tab.resize(390, 800)
+  tab.visit("/")
+  wait(2s)
+
+  // The keyboard then goes back up the page, where a control could come to rest under the print.
+  last_slider = css(".layer:last-child .size input")
+  last_card = css(".shelf li:last-child button")
+  tab.tap(last_card)
+  expect tab.attribute(last_card, "aria-pressed") == "true"
+  expect_print_beside(tab, last_card)
+  for control in [last_slider, css("[aria-label='Mass dial']")] {
+    tab.press_in(control, "right")
+    expect_print_beside(tab, control)
   }
 }
 

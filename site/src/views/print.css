@@ -8,3 +8,19 @@
 }
 
 canvas { position: absolute; inset: 0; width: 100%; height: 100%; }
+
+.easel { display: contents; }
+
+@media (max-width: 700px) {
+  .easel {
+    position: sticky;
+    top: calc(var(--stuck-height) - var(--print-height));
+    z-index: 1;
+    display: block;
+    margin-top: 0.4rem;
+    padding-block: 0.5rem;
+    background: var(--night);
+  }
+
+  .print { width: calc(var(--print-height) * 0.8); margin-inline: auto; transform-origin: bottom; scale: var(--showing); }
+}

@@ -38,14 +38,29 @@ pub view Print() {
     paint_overlay(document.element("canvas#overlay"), @pixels_wide)
   }
 
-  <div class="print">
-    <canvas
-      id="print"
-      role="img"
-      aria-label={description()}
-      on.mount={watch_size(element)}
-    ></canvas>
-    <canvas id="overlay" aria-hidden="true"></canvas>
+  // On a phone, the easel's top is scrolled away before it sticks, and the print shrinks to fit the
+  // part that still shows. Elsewhere the easel has no box.
+  var showing = 1.0
+
+  task watch_scrolling {
+    loop {
+      await next_draw()
+      easel = document.element("div.easel").get_bounding_client_rect()
+      @showing = if easel.top < 0.0 { easel.bottom / easel.height } else { 1.0 }
+      await Window.wait_for(["scroll", "resize"])
+    }
+  }
+
+  <div class="easel" style.--showing={@showing}>
+    <div class="print">
+      <canvas
+        id="print"
+        role="img"
+        aria-label={description()}
+        on.mount={watch_size(element)}
+      ></canvas>
+      <canvas id="overlay" aria-hidden="true"></canvas>
+    </div>
   </div>
 }
 

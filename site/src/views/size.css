@@ -5,3 +5,5 @@ small { font-size: 0.8rem; white-space: nowrap; color: var(--faint); }
 .remark { text-align: end; }
 input { grid-column: 1 / -1; min-width: 0; min-height: 0; --ring: var(--ink); }
 .busy input { opacity: 0.45; }
+
+@media (pointer: coarse) { input { min-height: 2.2rem; } }
