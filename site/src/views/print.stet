@@ -16,9 +16,12 @@ pub view Print() {
       .observe(canvas)
   }
 
+  // A layer's slide and threads only show once they're woven, so a drag needn't paint twice a stop.
+  live inks = studio.design.layers.map(layer => (layer.origin, layer.ink))
+
   task repaint {
     run while @pixels_wide > 0.0
-    restart on @pixels_wide, studio.design.title, studio.design.layers, studio.lace_version
+    restart on @pixels_wide, studio.design.title, @inks, studio.lace_version
 
     await next_draw()
     canvas = document.element("canvas#print")
