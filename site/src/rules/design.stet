@@ -6,7 +6,7 @@ import ./flight { Launch }
 import ./orbit { Seed, tolerance }
 import ./ribbon { ThreadCount }
 import ./shape { Look }
-import ./track { Track }
+import ./track { Track, follow }
 import ./worlds { Notch }
 
 pub table Ink | title: Str | color: Literal {
@@ -71,6 +71,29 @@ pub fn Layer.slide_to(self, setting: Setting, family: Family) -> Slide? {
   if setting == (Setting { start: @origin, stop: 0 }) { return none }
   stop = family.at(setting.stop)
   Slide { setting, seed: stop.seed, name: stop.name }
+}
+
+// Where a layer was slid, it has that stop's path, and its slider has the same start and stop,
+// whatever it had before and wherever the dial has been. So its stops are worked out the same
+// again.
+pub proof fn stays_as_slid(layer: Layer, setting: Setting, family: Family, track: Track?) {
+  require family.first() <= setting.stop <= family.last()
+
+  spec slid = Layer { ..layer, slide: layer.slide_to(setting, family) }
+  spec notch = setting.start.notch
+  claim if setting == (Setting { start: layer.origin, stop: 0 }) {
+    identical(slid.seed_at(notch, track), some(layer.origin.seed))
+      and slid.setting_at(notch, track) == some(setting)
+  } else {
+    identical(slid.seed_at(notch, track), some(family.at(setting.stop).seed))
+      and identical(slid.setting_at(notch, track), some(setting))
+  }
+}
+
+// Slid or not, a layer keeps to its track, so it doesn't leap at the notch where it was slid.
+pub proof fn keeps_to_its_track(layer: Layer, notch: Notch) {
+  spec track = follow(layer.path().notch, layer.path().seed)
+  claim if track is some(it) { identical(layer.seed_at(notch, track), it.at(notch)) }
 }
 
 pub const most_layers = 8

@@ -2,7 +2,6 @@ import json
 import ./orbit { Orbit, close }
 import ./samples { Sample }
 import ./search { Speeds, search_spot }
-import ./track { follow }
 import ./worlds { Worlds }
 
 fn origin(notch: Notch) -> Origin { Origin { notch, seed: Sample.bean.seed() } }

@@ -46,6 +46,14 @@ pub fn Family.at(self, number: Int) -> Stop {
   if number < 0 { @left.stops[-number] } else { @right.stops[number] }
 }
 
+// The harm that the runs are there to prevent: a slider that makes its layer leap, or changes its
+// label, as it goes from any stop to the next.
+pub proof fn never_leaps(family: Family, number: Int) {
+  require family.first() <= number < family.last()
+
+  claim are_neighbors(family.worlds, family.at(number).seed, family.at(number + 1).seed)
+}
+
 // This gives none if the seed doesn't close.
 pub fn Family.of(worlds: Worlds, seed: Seed) -> Family? {
   claim (result is none) == (close(worlds, seed) is none)
@@ -83,6 +91,8 @@ fn walk(start: Orbit, bearing: Bearing?, edit passed: List<Outline>) -> Side {
   var stops: List<Stop> = [Stop.of(start)]
   var walker = Walker { orbit: start, bearing: bearing else return Side { stops, hit: none } }
   while stops.size <= most_stops {
+    invariant identical(close(start.worlds, stops[stops.size - 1].seed), some(walker.orbit))
+
     next = match walker.next_stop() {
       :arrived(it) => it
       :stopped(hit) => return Side { stops, hit }
