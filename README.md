@@ -9,6 +9,8 @@ can trace petals, beans and horseshoes. This page finds such paths, and layers t
   shelves those that close by their shapes. *Search further* tries as many again.
 - **Pick up to eight cards.** Give each layer a color, and up to 15 threads, which are neighboring
   closed paths of the same family.
+- **Slide a layer's Size** to move it along its family. *Reset* returns it to the path that was
+  picked.
 - **Download** the print, at 2400 by 3000 pixels. The design is also kept in the browser.
 
 It's written in Stet, whose pages are experimental. It has only been tried in Chromium.
@@ -35,7 +37,7 @@ It's written in Stet, whose pages are experimental. It has only been tried in Ch
 
 The first four hold for a slid layer as for any other.
 
-Searching, following the dial and weaving threads only propose launches. One function,
+Searching, following the dial, sliding and weaving threads only propose launches. One function,
 [`orbit.close`](site/src/rules/orbit.stet), flies each for its whole lap and checks it. Nothing else
 can make an `Orbit`, and every path that's drawn is one. That includes paths read from storage.
 
@@ -52,7 +54,11 @@ These are about the flight as the page computes it, and about calls that return.
   count is the same on a world's left as on its right.
 - A shelf has just the cards that were given its shape. Finding more never moves or removes a card,
   though new masses or speeds start a new gallery.
-- Removing, restyling or putting back a layer leaves the others as they were.
+- Removing, restyling, sliding or putting back a layer leaves the design's other layers as they were.
+  Sliding changes nothing of a layer but its slide, and putting it back restores that.
+- A slider's stops depend only on the masses and its starting path, which is stop 0. At the masses
+  where a layer was slid, it has that stop's launch, and its slider keeps the same start and stop.
+  That the page hands it the right stops, and that these survive a reload, is only tested.
 - Only one action removes layers. That it offers Undo is only tested.
 
 **By a check on every call.** Here the proof is that no code can get round the check.
@@ -60,9 +66,11 @@ These are about the flight as the page computes it, and about calls that return.
 - An `Orbit` finishes within a millionth of its launch, in position and in velocity.
 - Each stride between two of its points, including the one that closes the loop, begins farther from
   each world's surface than the stride is long. So no point is inside a world.
-- A layer's path closes at every notch of its arc, and at the notch where it was found, it's the one
-  that was picked. At two neighboring notches it has the same label, and each point of either is
-  within 0.2 of a point of the other.
+- A layer's path closes at every notch of its arc, and at the notch where it was picked or slid, it's
+  the one that was chosen. At two neighboring notches it has the same label, and each point of either
+  is within 0.2 of a point of the other.
+- Every stop of a slider closes. Two neighboring stops have the same label, and each point of either
+  is within 0.1 of a point of the other.
 - All the threads of a layer have the same label and the same worlds. The layers of a woven print all
   have the worlds of one setting of the dial.
 - Every path in a gallery is for that gallery's masses, and starts at a speed in its range.
@@ -86,6 +94,9 @@ They rest on Stet's model of a page, which is experimental.
 - **That a path keeps to its own family as the dial turns,** and can be followed a long way. The
   proof would allow a hop of under 0.2, or an arc of one notch. Tests follow the samples, the paths
   from several launch spots, and eight cards that are hard to follow.
+- **That a slider's stops keep to one family, in order,** about 0.02 apart, with the longer paths to
+  the right. So is where they end, and which world is named there. The proof would allow a slider
+  with one stop, or one that turns back.
 - **That a layer's threads are different paths.** The proof would allow copies of one. The threads of
   a few long, touchy paths lie so close that they're hard to tell apart.
 - That the search finds anything and gives it a card, each shape's name, the masses and radii for each
@@ -94,7 +105,7 @@ They rest on Stet's model of a page, which is experimental.
   pixels of the print, the moons, a card and the downloaded file. They find each thread where the
   model puts it, and compare the screen with the download. Painted words are compared with those of
   other prints, and aren't read, so only the eye has checked that they're legible.
-- The controls, saving, and the figures and lists that are shown.
+- The controls, saving, the layout on a phone, and the figures and lists that are shown.
 
 ## Choices where the brief is silent
 
@@ -112,7 +123,22 @@ They rest on Stet's model of a page, which is experimental.
   ends where it would hit a world, stop closing, leap or be discarded as above. It also ends where
   100 short steps don't find the way to the next notch, though the path may go on. If no layer is left,
   Download says so, and saves nothing.
-- A layer gets fewer threads than were asked for if its family runs out, and says how many fit.
+- A layer gets fewer threads than were asked for if its family runs out, and says how many fit. That
+  can also happen where a petal's tip is about to curl into a loop, though the slider goes on.
+- A slider has at most **150 stops** on each side of its starting path. It also ends where 100 short
+  steps don't find the next stop. At either, it says that it goes no farther.
+- Right is the side whose first stop is the longer path. A longer path isn't always a taller one, and
+  farther along it may get shorter again.
+- A flower can close up into a ring, and open again with its petals turned. Those are new paths, so
+  the slider goes on through the ring, unless a step lands on one that's discarded.
+- Stops are worked out once the dial rests, a layer at a time. That takes about two seconds for the
+  first print, and nearly twenty for eight of the longest paths. A slider can be moved meanwhile, and
+  the layer follows when its stops are known, unless the dial is turned first.
+- A layer that's slid back to stop 0, at the masses where it was picked, is no longer slid. Once it
+  has been slid at other masses, only Reset is sure to bring back exactly the path that was picked.
+- A card shows its path beside both worlds, and gives its height. If that leaves the path small, it
+  also has a close-up.
+- On a phone, the print shrinks to two thirds as the page is scrolled, and then stays at the top.
 - Two launches for the same masses are one path if their places, speeds and periods are each within a
   millionth. So a card keeps its tick when other speeds find it again.
 - Removing a layer, by its button or its card, can be undone for ten seconds. If the print has filled
@@ -130,7 +156,8 @@ In site/src, rules/ has the physics and most of the claims, with no page in them
 vars and tasks, paint/ draws on the canvases, and views/ has the markup. The flights run as Wasm, in
 workers.
 
-It uses Stet's look, icons, tabs, menus, dialog, toasts and range slider. It leaves these parts:
+It uses Stet's look, icons, tabs, menus, dialog, toasts and range slider. A slider with one thumb is
+the browser's own. It leaves these parts:
 
 - extra/sortable, since the layers add up as light does, and their order doesn't change the lace.
 - extra/zoomable, since the print frames itself, and zooming would only enlarge the canvas's pixels.

@@ -37,6 +37,12 @@ pub view About() {
           "stops closing, would leap to another shape or gets too delicate to follow. Turn back, "
           "and it returns."
         </dd>
+        <dt>"Size"</dt>
+        <dd>
+          "Every closed path is one of a family. A layer's Size slider moves it along that family, "
+          "and keeps its label. The slider ends where the next path would hit a world, or the "
+          "family goes no farther. Reset returns to the path that you picked."
+        </dd>
         <dt>"Threads"</dt>
         <dd>
           "The faint threads beside a bright one are its neighbors. Each is a closed path too, with the same label."
