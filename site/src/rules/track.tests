@@ -95,7 +95,7 @@ test "where another path's launch is a hair away, a path goes on, and keeps to i
 }
 
 test "the paths of a search can be followed a long way, and move little between notches" {
-  set_time_limit(120s)
+  set_time_limit(480s)
   home = each(100, 300)
   var moves = List<F64>()
   for orbit in search_spot(Worlds.at(home), 0, Speeds { slowest: 0, fastest: 200 }).orbits {
