@@ -7,7 +7,7 @@ ul { display: grid; gap: 0.35rem; margin: 0; padding: 0; list-style: none; }
   grid-template-columns: auto minmax(0, 1fr) 2.5rem;
   align-items: center;
   column-gap: 0.25rem;
-  min-height: 6.6rem;
+  min-height: 6.8rem;
   margin: 0;
   padding: 0.2rem 0.3rem;
   border-radius: var(--radius);

@@ -3,7 +3,7 @@
 small { font-size: 0.8rem; white-space: nowrap; color: var(--faint); }
 .height span { font-variant-numeric: tabular-nums; color: var(--cream); }
 .remark { text-align: end; }
-input { grid-column: 1 / -1; min-width: 0; min-height: 0; --ring: var(--ink); }
+input { grid-column: 1 / -1; min-width: 0; min-height: 1.6rem; --ring: var(--ink); }
 .busy input { opacity: 0.45; }
 
 @media (pointer: coarse) { input { min-height: 2.2rem; } }
