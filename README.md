@@ -11,6 +11,8 @@ can trace petals, beans and horseshoes. This page finds such paths, and layers t
   closed paths of the same family.
 - **Slide a layer's Size** to move it along its family. *Reset* returns it to the path that was
   picked.
+- **Enlarge the worlds** with *World size*, from 1× to 4× in steps of a quarter. A path that an
+  enlarged world would hit is left out of the print, until there's room for it again.
 - **Download** the print, at 2400 by 3000 pixels. The design is also kept in the browser.
 
 It's written in Stet, whose pages are experimental. It has only been tried in Chromium.
@@ -25,7 +27,8 @@ It's written in Stet, whose pages are experimental. It has only been tried in Ch
 1. A path is called closed only if it returns to within **one millionth** in both position and
    velocity. A length of 1 is the distance between the worlds, and a speed of 1 is how fast they
    pass each other.
-2. A path that hits either world is discarded.
+2. A path that hits either world is discarded. No path is drawn that would hit a world at the size
+   that the print shows it.
 3. Each label gives the whole number of times that the path winds round each world, with ↺ for
    counterclockwise and ↻ for clockwise. Turns in opposite directions cancel.
 4. A layer's bright thread doesn't leap as the dial turns. From one notch to the next it keeps its
@@ -34,6 +37,8 @@ It's written in Stet, whose pages are experimental. It has only been tried in Ch
    no more than **0.1**. No other layer's paths change.
 6. Until a layer is slid at other masses, a stop always gives exactly the same path, however it was
    reached, even after a reload or a turn of the dial and back.
+7. The download shows each world at the same size, beside the lace, as the screen does.
+8. Moving World size and putting it back gives exactly the print that she had.
 
 The first four hold for a slid layer as for any other.
 
@@ -111,8 +116,14 @@ They rest on Stet's model of a page, which is experimental.
 
 - Only the ratio of the masses shapes a path, so one dial sets both. Pearl is never the heavier.
 - The worlds are equally dense, with a radius of 0.07 for the whole mass. That's far larger than
-  life, so that they show. The print draws them at that size, and a card draws them no smaller than a
-  dot. A path that skims within about 4% of a radius may be discarded too.
+  life, so that they show. The print multiplies that by World size. A card doesn't, and draws them
+  no smaller than a dot. A path that skims within about 4% of a radius may be discarded too.
+- Rule 2 holds for enlarged worlds too. A faint thread that would hit one is left out, and its layer
+  says how many fit. If the bright thread would, the whole layer is left out, with its moon and its
+  line of the legend. It stays in the list, names the world, and can still be slid clear.
+- The search, the dial's arcs and the ends of a Size slider go by the worlds at 1×. So a card can be
+  picked that the print has no room for. Such a card's path isn't glimpsed on the print.
+- A world's glow reaches no farther beyond its rim than it does at 1×.
 - Every launch is at right angles to the line through the worlds, so every path mirrors itself.
   Lopsided ones, such as a Trojan asteroid's, aren't looked for.
 - Also discarded are a shorter path that's flown twice, one that strays about 2.9 from the center of
