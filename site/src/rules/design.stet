@@ -7,7 +7,7 @@ import ./orbit { Seed, tolerance }
 import ./ribbon { ThreadCount }
 import ./shape { Look }
 import ./track { Track, follow }
-import ./worlds { Notch }
+import ./worlds { Notch, WorldSize, own_size }
 
 pub table Ink | title: Str | color: Literal {
   gold        | "Gold"     | "#ffb347"
@@ -99,7 +99,12 @@ pub proof fn keeps_to_its_track(layer: Layer, notch: Notch) {
 pub const most_layers = 8
 
 // `notch` is where the dial stands until it's turned.
-pub type Design { pub title: Text, pub readonly notch: Notch, pub readonly layers: List<Layer> }
+pub type Design {
+  pub title: Text,
+  pub readonly notch: Notch,
+  pub world_size: WorldSize = own_size,
+  pub readonly layers: List<Layer>,
+}
   claim @layers.size <= most_layers
   // No two layers have the same origin. `add` is stricter, but saved designs only have to keep
   // this.

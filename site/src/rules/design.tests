@@ -147,3 +147,17 @@ test "a design that was saved before there were slides opens as it did" {
   )
   expect design.layers == [starter_layers[2]] and design.layers[0].path() == design.layers[0].origin
 }
+
+test "World size is saved with the design, and a design that has none opens at 1×" {
+  var design = Design.starter()
+  expect design.world_size == 4
+  design.world_size = each(5, 16)
+  expect json.decode<Design>(json.encode(design)) == design
+  expect json.decode<Design>(`{"title":"Old","notch":120,"layers":[]}`).world_size == 4
+}
+
+test "saved text with a World size below 1× or above 4× isn't a design" {
+  size = each(3, 4, 16, 17)
+  text = `{"title":"","notch":100,"layers":[],"world_size":` + "{size}}"
+  expect (json.try_decode<Design>(text) is none) == (size is 3 | 17)
+}

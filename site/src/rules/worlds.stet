@@ -25,6 +25,12 @@ pub table Landmark | title: Str       | notch: Notch | share: F64 {
 // The radius of a world that had all the mass. Both worlds are equally dense.
 const full_radius = 0.07
 
+// How large the print shows the worlds, in quarters of their own size.
+pub type WorldSize = Int where own_size <= it <= largest_size
+
+pub const own_size = 4
+pub const largest_size = 16
+
 pub data Worlds { share: F64, ember_radius: F64, pearl_radius: F64 }
 
 // `share` is Pearl's part of the whole mass.
