@@ -33,9 +33,24 @@ pub fn Strand.weave(notch: Notch, order: Order) -> Strand? {
 
   ribbon = try weave(Worlds.at(notch), order.seed, order.threads)
   look = Look.of(ribbon.middle)
+  Strand { order, ribbon, look, bounds: bounds_of(ribbon, look) }
+}
+
+fn bounds_of(ribbon: Ribbon, look: Look) -> Bounds {
   var bounds = look.bounds
   for thread in ribbon.sides { bounds = bounds.join(Bounds.of(thread.flight.points)) }
-  Strand { order, ribbon, look, bounds }
+  bounds
+}
+
+// What's left of a strand among these larger worlds.
+pub fn Strand.clear_of(self, worlds: Worlds) -> Strand? {
+  claim (result is none) == (@ribbon.clear_of(worlds) is none)
+  claim if result is some(strand) {
+    identical(strand.order, @order) and identical(some(strand.ribbon), @ribbon.clear_of(worlds))
+  }
+
+  ribbon = try @ribbon.clear_of(worlds)
+  Strand { ..self, ribbon, bounds: bounds_of(ribbon, @look) }
 }
 
 pub fn Lace.add(edit self, strand: Frozen<Strand>) {

@@ -44,6 +44,11 @@ spec fn keeps_off(points: [Point], center: F64, radius: F64) -> Bool {
   }
 }
 
+pub spec fn misses(orbit: Orbit, worlds: Worlds) -> Bool {
+  keeps_off(orbit.flight.points, 0.0, worlds.ember_radius)
+    and keeps_off(orbit.flight.points, 1.0, worlds.pearl_radius)
+}
+
 // Flies the whole path, and gives none unless it keeps every rule.
 pub fn close(worlds: Worlds, seed: Seed) -> Orbit? {
   claim if result is some(orbit) {
@@ -106,6 +111,16 @@ pub fn world_in_the_way(worlds: Worlds, seed: Seed) -> World? {
   points = Worlds { ..worlds, ember_radius: 0.0, pearl_radius: 0.0 }
   flight = try fly(points, seed.launch, seed.period)
   World.all.first_where(world => hits(worlds, world, flight.points))
+}
+
+// The world that this path would hit, if the worlds were as large as these.
+pub fn Orbit.world_hit(self, worlds: Worlds) -> World? {
+  claim (result is none) == misses(self, worlds)
+  claim if result is some(world) { not keeps_off(@flight.points, world.x, worlds.radius(world)) }
+
+  if hits(worlds, :ember, @flight.points) { return :ember }
+  if hits(worlds, :pearl, @flight.points) { return :pearl }
+  none
 }
 
 // A moon that has hardly moved is near its start too, but it hasn't come back from anywhere.

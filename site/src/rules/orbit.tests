@@ -103,3 +103,16 @@ test "a launch that would hit a world is told which" {
 
   expect world_in_the_way(worlds, Sample.eight.seed()) is none
 }
+
+test "a path names the larger world that it would hit" {
+  worlds = Worlds.at(100)
+
+  // The ring keeps 0.575 from Ember's center, and 0.425 from Pearl's.
+  ring = Sample.ring.orbit()
+  expect ring.world_hit(Worlds { ..worlds, ember_radius: 0.5, pearl_radius: 0.4 }) is none
+  expect ring.world_hit(Worlds { ..worlds, ember_radius: 0.58 }) == World.ember
+  expect ring.world_hit(Worlds { ..worlds, pearl_radius: 0.44 }) == World.pearl
+
+  // A path that's wholly inside a world has hit it too.
+  expect ring.world_hit(Worlds { ..worlds, ember_radius: 0.7 }) == World.ember
+}

@@ -1,6 +1,6 @@
 // A closed path is one of a family, whose members nest like the lines of a fingerprint. A ribbon is
 // a path together with its neighbors, each of which is refined and checked in its own right.
-import ./orbit { Orbit, Seed, close }
+import ./orbit { Orbit, Seed, close, misses }
 import ./refine { Directions, directions, nudged, refine }
 import ./shape { Bounds }
 import ./worlds { Worlds, length }
@@ -17,6 +17,18 @@ pub type Ribbon { pub readonly middle: Orbit, pub readonly sides: List<Orbit> }
   }
 
 pub fn Ribbon.thread_count(self) -> Int { 1 + @sides.size }
+
+// The threads that miss these larger worlds. There's no ribbon without its middle.
+pub fn Ribbon.clear_of(self, worlds: Worlds) -> Ribbon? {
+  claim (result is none) == not misses(@middle, worlds)
+  claim if result is some(ribbon) {
+    identical(ribbon.middle, @middle)
+      and identical(ribbon.sides, @sides.filter(thread => misses(thread, worlds)))
+  }
+
+  if @middle.world_hit(worlds) is not none { return none }
+  Ribbon { middle: @middle, sides: @sides.filter(thread => thread.world_hit(worlds) is none) }
+}
 
 // The gap between two threads, for a path of size 1. It grows more slowly than the path does, so
 // that small and large ones look well together.

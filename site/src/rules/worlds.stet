@@ -31,6 +31,8 @@ pub type WorldSize = Int where own_size <= it <= largest_size
 pub const own_size = 4
 pub const largest_size = 16
 
+pub fn times(size: WorldSize) -> F64 { F64(size) / F64(own_size) }
+
 pub data Worlds { share: F64, ember_radius: F64, pearl_radius: F64 }
 
 // `share` is Pearl's part of the whole mass.
@@ -48,6 +50,15 @@ pub fn Worlds.at(notch: Notch) -> Worlds {
   above = Landmark.all.first_where(it => it.notch > notch) else return Worlds(below.share)
   part = F64(notch - below.notch) / F64(above.notch - below.notch)
   Worlds(below.share * (above.share / below.share).pow(part))
+}
+
+// The same masses, in larger disks.
+pub fn Worlds.enlarged(self, size: WorldSize) -> Worlds {
+  claim identical(result.share, @share)
+  claim identical(result.ember_radius, @ember_radius * (F64(size) / 4.0))
+  claim identical(result.pearl_radius, @pearl_radius * (F64(size) / 4.0))
+
+  Worlds { ..self, ember_radius: @ember_radius * times(size), pearl_radius: @pearl_radius * times(size) }
 }
 
 pub fn Worlds.mass(self, world: World) -> F64 {
