@@ -31,9 +31,9 @@ pub fn fill_circle(pen: Pen, x: F64, y: F64, radius: F64) {
   pen.fill()
 }
 
-// A soft light, in a color such as "#ffb347", that fades to nothing at `radius`.
-pub fn fill_glow(pen: Pen, x: F64, y: F64, radius: F64, color: Str) {
-  light = pen.create_radial_gradient(x, y, 0, x, y, radius)
+// A soft light, in a color such as "#ffb347", that fades from `core` to nothing at `radius`.
+pub fn fill_glow(pen: Pen, x: F64, y: F64, radius: F64, color: Str, core: F64 = 0.0) {
+  light = pen.create_radial_gradient(x, y, core, x, y, radius)
   light.add_color_stop(0, "{color}c0")
   light.add_color_stop(0.35, "{color}38")
   light.add_color_stop(1, "{color}00")

@@ -6,6 +6,7 @@ import ./brush { Pen, fill_circle, fill_glow, prepare, trace_orbit, world_color 
 import ./camera { Camera }
 import ../rules/design { Design }
 import ../rules/lace { Lace, Strand }
+import ../rules/scene { Scene }
 import ../rules/words
 import ../rules/worlds { World, Worlds }
 
@@ -16,7 +17,7 @@ pub const height = 1250.0
 const serif = `"Iowan Old Style", "Palatino Linotype", Palatino, Georgia, "Liberation Serif", serif`
 const sans = `system-ui, "Liberation Sans", sans-serif`
 
-pub fn camera_for(lace: Lace) -> Camera { Camera.fit(lace.bounds(), 500.0, 510.0, 860.0) }
+pub fn camera_for(scene: Scene) -> Camera { Camera.fit(scene.bounds(), 500.0, 510.0, 860.0) }
 
 // A strand, with the color that its layer has now.
 pub data Inked { strand: Frozen<Strand>, color: Text }
@@ -36,23 +37,26 @@ pub fn inked(design: Design, lace: Lace) -> List<Inked> {
   })
 }
 
-pub fn paint(canvas: HTMLCanvasElement, pixels_wide: F64, design: Design, lace: Lace) {
+pub fn paint(canvas: HTMLCanvasElement, pixels_wide: F64, design: Design, scene: Scene) {
   claim before paint_caption(_, title, masses) {
-    title == design.title and masses == words.masses(lace.notch)
+    title == design.title and masses == words.masses(scene.lace.notch)
   }
 
-  claim before paint_world(_, _, worlds, _) { identical(worlds, Worlds.at(lace.notch)) }
-  claim before paint_legend(_, strands) { identical(strands, inked(design, lace)) }
+  claim before paint_world(_, _, worlds, _) {
+    identical(worlds, Worlds.at(scene.lace.notch).enlarged(scene.world_size))
+  }
+
+  claim before paint_legend(_, strands) { identical(strands, inked(design, scene.lace)) }
   claim prepare called
   claim after prepare(_, _, _, _) returned some(_) {
     paint_caption called and paint_legend called and paint_lace called
   }
 
-  claim before paint_lace(_, _, strands) { identical(strands, inked(design, lace)) }
+  claim before paint_lace(_, _, strands) { identical(strands, inked(design, scene.lace)) }
 
   pen = prepare(canvas, pixels_wide, pixels_wide * height / width, width) else return
-  camera = camera_for(lace)
-  strands = inked(design, lace)
+  camera = camera_for(scene)
+  strands = inked(design, scene.lace)
   pen.fill_rect(0, 0, width, height + 1.0)
 
   // From here on, light adds up, so the order of the layers makes no difference. It adds more and
@@ -60,11 +64,13 @@ pub fn paint(canvas: HTMLCanvasElement, pixels_wide: F64, design: Design, lace: 
   pen.global_composite_operation = :screen
   paint_lace(pen, camera, strands, width / pixels_wide)
   add_bloom(pen)
-  paint_sky(pen, camera, Worlds.at(lace.notch))
-  for world in World.all { paint_world(pen, camera, Worlds.at(lace.notch), world) }
+  paint_sky(pen, camera, Worlds.at(scene.lace.notch))
+  for world in World.all {
+    paint_world(pen, camera, scene.worlds(), world, scene.growth(world))
+  }
 
   pen.global_composite_operation = :source_over
-  paint_caption(pen, design.title, words.masses(lace.notch))
+  paint_caption(pen, design.title, words.masses(scene.lace.notch))
   paint_legend(pen, strands)
 }
 
@@ -139,10 +145,12 @@ fn paint_sky(pen: Pen, camera: Camera, worlds: Worlds) {
   }
 }
 
-// A world's disk is as large as the one that a path mustn't hit.
-fn paint_world(pen: Pen, camera: Camera, worlds: Worlds, world: World) {
+// A world's disk is as large as the one that a path mustn't hit. Its glow moves out with its rim,
+// and gets no deeper, or it would wash out the lace.
+fn paint_world(pen: Pen, camera: Camera, worlds: Worlds, world: World, growth: F64) {
   (x, y, radius) = (camera.x(world.x), camera.y(0.0), camera.scale * worlds.radius(world))
-  fill_glow(pen, x, y, 2.6 * radius + 10.0, world_color(world))
+  core = camera.scale * growth
+  fill_glow(pen, x, y, core + 2.6 * (radius - core) + 10.0, world_color(world), core: core)
   face = pen.create_radial_gradient(x - 0.3 * radius, y - 0.3 * radius, 0, x, y, radius)
   face.add_color_stop(0, "#fff6e8")
   face.add_color_stop(1, world_color(world))

@@ -69,6 +69,8 @@ pub fn Lace.strand(self, origin: Origin) -> Frozen<Strand>? {
   @strands.first_where(it => it.order.origin == origin)
 }
 
+pub fn Lace.thread_count(self) -> Int { @strands.sum(strand => strand.ribbon.thread_count()) }
+
 // What a picture has to take in: both worlds and every thread.
 pub fn Lace.bounds(self) -> Bounds {
   if @strands.is_empty() { return Bounds { left: -1.3, right: 1.7, top: 1.5 } }

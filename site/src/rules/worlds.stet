@@ -58,7 +58,11 @@ pub fn Worlds.enlarged(self, size: WorldSize) -> Worlds {
   claim identical(result.ember_radius, @ember_radius * (F64(size) / 4.0))
   claim identical(result.pearl_radius, @pearl_radius * (F64(size) / 4.0))
 
-  Worlds { ..self, ember_radius: @ember_radius * times(size), pearl_radius: @pearl_radius * times(size) }
+  Worlds {
+    ..self,
+    ember_radius: @ember_radius * times(size),
+    pearl_radius: @pearl_radius * times(size),
+  }
 }
 
 pub fn Worlds.mass(self, world: World) -> F64 {

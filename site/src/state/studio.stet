@@ -5,6 +5,7 @@ import widgets/toasts
 import ../rules/design { Design, Ink, Layer, Origin, Slide, most_layers }
 import ../rules/lace { Lace, Order, Strand }
 import ../rules/ribbon { ThreadCount }
+import ../rules/scene { Scene }
 import ../rules/shape { Look }
 import ../rules/track { Track, follow }
 import ../rules/worlds { Notch }
@@ -24,6 +25,11 @@ pub var lace = Lace(@notch)
 
 // This goes up with each new lace, so that a painter needn't compare every point of two.
 pub var lace_version = 0
+
+pub live world_size = @design.world_size
+
+// This is what's drawn. The lace itself stays whole, so shrinking the worlds brings it all back.
+pub live scene = Scene(@lace, @world_size)
 
 // The page does all its flying in workers, so it can do little without them.
 pub var has_lost_workers = false

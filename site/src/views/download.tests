@@ -2,7 +2,7 @@
 import json
 import test_tabs { BoundingBox, BrowserTab, TestColor, css, wait }
 import ./picture { Picture }
-import ./visits { design_of, download_file, open_with, slid_to_left_end }
+import ./visits { design_of, download_file, enlarged, open_with, slid_to_left_end }
 import ../rules/design { Design }
 import ../rules/model { fly_slowly }
 import ../rules/orbit { Orbit, close }
@@ -218,4 +218,12 @@ test "the print on the screen is the one that's downloaded" {
       expect around.any(it => it <= light) and around.any(it => it >= light)
     }
   }
+}
+
+test "a layer that would hit an enlarged world is in neither the download's lace nor its legend" {
+  set_time_limit(120s)
+  tab = open_with(enlarged(design_of([:ring, :four_petals]), 16))
+  with_flower = download_file(tab).body
+  tab.click("Remove 4 petals")
+  expect download_file(tab).body == with_flower
 }

@@ -21,11 +21,11 @@ pub view Print() {
 
   task repaint {
     run while @pixels_wide > 0.0
-    restart on @pixels_wide, studio.design.title, @inks, studio.lace_version
+    restart on @pixels_wide, studio.design.title, @inks, studio.lace_version, studio.world_size
 
     await next_draw()
     canvas = document.element("canvas#print")
-    poster.paint(canvas, @pixels_wide, studio.design, studio.lace)
+    poster.paint(canvas, @pixels_wide, studio.design, studio.scene)
   }
 
   task repaint_overlay {
@@ -33,6 +33,7 @@ pub view Print() {
     restart on @pixels_wide,
       studio.design.layers,
       studio.lace_version,
+      studio.world_size,
       stage.has_moons,
       stage.laps,
       stage.glimpsed?.orbit.seed
@@ -70,20 +71,23 @@ pub view Print() {
 fn paint_overlay(canvas: HTMLCanvasElement, pixels_wide: F64) {
   pen = prepare(canvas, pixels_wide, pixels_wide * poster.height / poster.width, poster.width)
     else return
-  camera = poster.camera_for(studio.lace)
+  camera = poster.camera_for(studio.scene)
 
-  // The gallery may still hold paths for the masses that the dial has just left.
-  if stage.glimpsed is some(find) and find.orbit.worlds == Worlds.at(studio.lace.notch) {
+  // The gallery may still hold paths for the masses that the dial has just left, and it has some
+  // that would hit an enlarged world.
+  if stage.glimpsed is some(find)
+      and find.orbit.worlds == Worlds.at(studio.lace.notch)
+      and find.orbit.world_hit(studio.scene.worlds()) is none {
     moons.paint_glimpse(pen, camera, find.orbit)
   }
 
   if not stage.has_moons { return }
-  for it in poster.inked(studio.design, studio.lace) {
+  for it in poster.inked(studio.design, studio.scene.lace) {
     moons.paint_moon(pen, camera, it.strand.ribbon.middle, it.color, stage.time_in_lap(it.strand))
   }
 }
 
 fn description() -> Text {
-  count = studio.lace.strands.sum(strand => strand.ribbon.thread_count())
+  count = studio.scene.lace.thread_count()
   "A print of {count.with_noun("closed path", "closed paths")}. {words.masses(studio.lace.notch)}"
 }

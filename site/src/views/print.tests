@@ -1,7 +1,8 @@
 // These read pixels, at places that are worked out here from the plain model and the print's
 // layout.
 import test_tabs { BrowserTab, TestColor, css, wait }
-import ./visits { design_of, open_with }
+import ./disks { Disks }
+import ./visits { design_of, enlarged, open_with, path_count, slid_to_left_end }
 import ../rules/family { Family }
 import ../rules/model { fly_slowly }
 import ../rules/motion { State }
@@ -53,6 +54,57 @@ test "each world is drawn at its place, as large as the disk that paths must mis
     and color_near(tab, "#print", 0.0, -0.077).r < 140
   expect color_near(tab, "#print", 1.0, -0.012).b > 240
     and color_near(tab, "#print", 1.0, -0.022).b < 160
+}
+
+test "enlarged worlds are whole, beside the lace or with none left" {
+  set_time_limit(120s)
+  (notch, ember, pearl) = each((0, 0.280, 0.028), (300, 0.222, 0.222))
+
+  // Slid to its end, the bean is a ring that's inside the enlarged Pearl.
+  for design in [
+    slid_to_left_end(design_of([:bean], notch: notch), 0),
+    design_of([:bean], notch: notch),
+  ] {
+    tab = open_with(enlarged(design, 16))
+    disks = Disks.on_screen(tab)
+    disks.expect_radii(ember, pearl)
+    expect disks.ember.left > 0.07 and disks.pearl.right < 0.93
+    tab.close()
+  }
+}
+
+test "a large world's glow ends before the lace that's near it" {
+  set_time_limit(120s)
+  tab = open_with(enlarged(design_of([:ring]), 16))
+
+  // Ember's rim is at 0.279, and the ring at 0.575. Pearl has grown by 0.048, and so has the frame.
+  pixel = tab.bounding_box(css("#print")).width / 1000.0
+  scale = 860.0 / (1.148 + 0.575)
+  colors = [0.27, 0.29, 0.42].map(
+    y => tab.color_at(css("#print"), pixel * (70.0 + 0.575 * scale), pixel * (510.0 - y * scale))
+  )
+  expect colors[0].r == 255 and 50 < colors[1].r < 100 and is_dark(colors[2])
+}
+
+test "a layer that would hit an enlarged world has no thread and no moon, and isn't glimpsed" {
+  set_time_limit(120s)
+  (size, has_room) = each((12, true), (13, false))
+  tab = open_with(enlarged(design_of([:ring]), size))
+  tab.type("Slowest launch", "35")
+  tab.type("Fastest launch", "45")
+  wait(500ms)
+  card = "4 petals: 3 turns counterclockwise round Ember, 0 turns round Pearl"
+  tab.hover(card)
+  expect overlay_marks(tab).has(true) == has_room
+
+  tab.click(card)
+  tab.click("Remove Ring")
+  wait(100ms)
+  expect (path_count(tab) > 0) == has_room
+  tab.set_frame_rate(100)
+  tab.click("Moons")
+  wait(30ms)
+  expect overlay_marks(tab).has(true) == has_room
 }
 
 test "a moon runs the way that its label says, and only while moons are on" {

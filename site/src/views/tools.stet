@@ -35,14 +35,14 @@ pub view Tools() {
 action download() {
   skip if running
 
-  claim before poster.paint(_, _, chosen, woven) { not poster.inked(chosen, woven).is_empty() }
+  claim before poster.paint(_, _, chosen, shown) { not poster.inked(chosen, shown.lace).is_empty() }
 
   // A layer that was picked a moment ago belongs in the file too.
   await until studio.is_complete or studio.has_lost_workers
-  (design, lace) = (studio.design, studio.lace)
+  (design, scene) = (studio.design, studio.scene)
 
-  // Every layer may be lost at these masses.
-  if poster.inked(design, lace).is_empty() {
+  // Every layer may be lost at these masses, or left out at this World size.
+  if poster.inked(design, scene.lace).is_empty() {
     return toasts.show(
       "The print has no paths in it, so there's nothing to download.",
       kind: :warning,
@@ -50,7 +50,7 @@ action download() {
   }
 
   canvas = document.create_element("canvas")
-  poster.paint(canvas, download_width, design, lace)
+  poster.paint(canvas, download_width, design, scene)
   name = words.file_name(design.title)
   picture = await canvas.blob("image/png")
     else return toasts.show("This browser couldn't make the picture.", kind: :error)

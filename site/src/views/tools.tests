@@ -1,5 +1,5 @@
 import test_tabs { wait }
-import ./visits { design_of, download_file, open_with }
+import ./visits { design_of, download_file, enlarged, open_with }
 
 with test_tabs
 
@@ -35,4 +35,13 @@ test "a print whose layers are all lost at these masses isn't downloaded, and th
   tab.click("Earth & Moon")
   _ = download_file(tab)
   expect tab.downloads().size == 1
+}
+
+test "a print whose layers would all hit an enlarged world isn't downloaded" {
+  set_time_limit(120s)
+  tab = open_with(enlarged(design_of([:four_petals]), 16))
+  tab.click("Download")
+  wait(100ms)
+  expect tab.is_visible("The print has no paths in it, so there's nothing to download.")
+  expect tab.downloads().is_empty()
 }

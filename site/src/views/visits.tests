@@ -58,3 +58,9 @@ pub fn download_file(tab: BrowserTab) -> TestFile {
 
   panic("nothing was downloaded")
 }
+
+// The design with its worlds this many quarters of their own size.
+pub fn enlarged(take design: Design, world_size: Int) -> Design {
+  design.world_size = world_size
+  design
+}
