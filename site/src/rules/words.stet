@@ -3,7 +3,7 @@ import math { tau }
 import ./family { Family }
 import ./orbit { Orbit }
 import ./shape { Bounds }
-import ./worlds { Landmark, Notch, World, Worlds }
+import ./worlds { Landmark, Notch, World, WorldSize, Worlds, times }
 
 // How often a path winds round each world, as in "Ember 3↺ · Pearl 0".
 pub fn label(orbit: Orbit) -> Text {
@@ -44,6 +44,8 @@ pub fn masses(notch: Notch) -> Text {
   landmark = Landmark.all.first_where(it => it.notch == notch) else return shares
   if landmark == :twins { "{shares} · equal twins" } else { "{shares} · like {landmark.title}" }
 }
+
+pub fn world_size(size: WorldSize) -> Text { "{times(size)}×" }
 
 // A year is the time that the worlds take to go round each other.
 pub fn lap_time(orbit: Orbit) -> Text { "{(orbit.seed.period / tau).to_fixed(2)} of their years" }

@@ -14,6 +14,8 @@ expect spoken_label(Sample.horseshoe.orbit()) == "0 turns round Ember, 0 turns r
 expect [0, 100, 200, 300].map(notch => ratio(notch))
   == ["1047 : 1", "81.3 : 1", "8.22 : 1", "1.00 : 1"]
 
+expect [4, 5, 10, 16].map(size => world_size(size)) == ["1×", "1.25×", "2.5×", "4×"]
+
 expect masses(0) == "Ember 99.905% · Pearl 0.095% · like Sun & Jupiter"
 expect masses(250) == "Ember 76.7% · Pearl 23.3%"
 expect masses(300) == "Ember 50.0% · Pearl 50.0% · equal twins"

@@ -36,9 +36,10 @@ pub view Layers() {
 
 view Row(layer: Layer) {
   live strand = studio.lace.strand(layer.origin)
+  live drawn = studio.scene.lace.strand(layer.origin)
   live name = studio.name_of(layer)
 
-  <li class="layer" class.resting={@strand is none} style.--ink={layer.ink.color}>
+  <li class="layer" class.resting={@drawn is none} style.--ink={layer.ink.color}>
     <InkPicker layer={layer} name={@name}/>
     <div class="title">
       <b>{@name}</b>
@@ -56,7 +57,7 @@ view Row(layer: Layer) {
       <Icon name={icons.x}/>
     </button>
     <div class="more">
-      if @strand is some(strand) {
+      if @drawn is some(drawn) {
         <input
           type="range"
           aria-label="Threads of {@name}"
@@ -65,7 +66,7 @@ view Row(layer: Layer) {
           value={layer.threads}
           on.input={studio.restyle(layer.origin, layer.ink, value)}
         />
-        <small class="count">{thread_count(strand)}</small>
+        <small class="count">{thread_count(drawn)}</small>
       } else {
         <Absence layer={layer}/>
       }
@@ -103,7 +104,11 @@ view InkPicker(layer: Layer, name: Str) {
 
 // Says why a layer isn't in the print just now.
 view Absence(layer: Layer) {
-  if studio.track_of(layer) is some(track) and track.at(studio.notch) is none {
+  live hit = studio.lace.strand(layer.origin)?.ribbon.middle.world_hit(studio.scene.worlds())
+
+  if @hit is some(world) {
+    <small>"At {words.world_size(studio.world_size)} it would hit {world.title}."</small>
+  } else if studio.track_of(layer) is some(track) and track.at(studio.notch) is none {
     nearest = studio.notch.clamp(track.first, track.last())
     <small>
       "Lost at these masses. "

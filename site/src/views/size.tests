@@ -1,6 +1,6 @@
 import json
 import test_tabs { BrowserTab, css, open_tab, wait }
-import ./visits { design_of, open_with, path_count }
+import ./visits { design_of, enlarged, open_with, path_count }
 import ../rules/design { Design }
 
 with test_tabs
@@ -212,4 +212,28 @@ test "two tabs that slide at the same time keep each other's work" {
   for it in [tab, other] {
     expect [1, 2].map(row => it.value(slider(row))) == ["2", "-1"]
   }
+}
+
+test "a layer says how many threads miss an enlarged world, or which world its bright one would hit" {
+  set_time_limit(120s)
+  tab = open_with(enlarged(Design.starter(), 12))
+  expect tab.texts(css(".layer .more")) == ["5 of 9 fit", "6 of 11 fit", "13 threads", "9 threads"]
+  expect path_count(tab) == 33 and tab.count(css(".resting")) == 0
+
+  tab.store(:local, "design", json.encode(enlarged(Design.starter(), 16)))
+  wait(100ms)
+  hit = "At 4× it would hit Ember."
+  expect tab.texts(css(".layer .more")) == [hit, hit, "13 threads", "9 threads"]
+  expect path_count(tab) == 22 and tab.texts(css(".resting b")) == ["4 petals", "4 petals"]
+}
+
+test "a layer that's slid into an enlarged world keeps its slider, and can be slid clear" {
+  set_time_limit(120s)
+  tab = open_worked_out(enlarged(design_of([:bean]), 16))
+  box = tab.bounding_box(slider(1))
+  press(tab, 1, "home")
+  expect text(tab, 1, ".more") == "At 4× it would hit Pearl." and path_count(tab) == 0
+  expect tab.is_focused(slider(1)) and tab.bounding_box(slider(1)) == box
+  press(tab, 1, "right", times: 5)
+  expect text(tab, 1, ".more") == "1 thread" and path_count(tab) == 1
 }
