@@ -53,8 +53,13 @@ h2 { margin: 0; font-size: 1.2rem; font-weight: 400; color: var(--cream); }
   gap: 0.75rem;
   align-items: center;
   justify-content: center;
-  padding: 1rem 0.5rem;
+  padding: 0.75rem 0.5rem;
+  --room-for-tools: 8rem;
 }
+
+/* These follow the height of the rows under the print, in tools.css. */
+@media (pointer: coarse) { .stage { --room-for-tools: 9.5rem; } }
+@media (min-width: 1340px) and (pointer: fine) { .stage { --room-for-tools: 5.25rem; } }
 
 .controls {
   grid-area: controls;

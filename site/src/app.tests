@@ -69,7 +69,7 @@ test "on a phone, the whole print stays in view while she uses the dial, a layer
   tab.tap(last_card)
   expect tab.attribute(last_card, "aria-pressed") == "true"
   expect_print_beside(tab, last_card)
-  for control in [last_slider, css("[aria-label='Mass dial']")] {
+  for control in [last_slider, css("[aria-label='Mass dial']"), css(".world-size input")] {
     tab.press_in(control, "right")
     expect_print_beside(tab, control)
   }

@@ -8,7 +8,7 @@ import ../rules/ribbon { ThreadCount }
 import ../rules/scene { Scene }
 import ../rules/shape { Look }
 import ../rules/track { Track, follow }
-import ../rules/worlds { Notch }
+import ../rules/worlds { Notch, WorldSize }
 
 live saved = storage.slot("design", Design.starter())
 
@@ -41,6 +41,8 @@ pub fn set_notch(to: Notch) {
 }
 
 pub fn set_title(to: Str) { @saved.change(it => it.title = to) }
+
+pub fn set_world_size(to: WorldSize) { @saved.change(it => it.world_size = to) }
 
 // Puts a path in the print, or takes it out if it's there.
 pub fn toggle_layer(origin: Origin, look: Look) {

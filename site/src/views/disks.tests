@@ -33,8 +33,8 @@ fn find_disk(row: [TestColor], r: Int, g: Int, b: Int) -> Disk {
   for at, color in row {
     if max(color.r, color.b) >= 225 { continue }
     if from > 0 and at - from >= 4 {
-      rim = row[at - 2]
-      if (rim.r - r).abs() + (rim.g - g).abs() + (rim.b - b).abs() < 60 {
+      rim = row[at - 2..at]
+      if rim.any(it => (it.r - r).abs() + (it.g - g).abs() + (it.b - b).abs() < 60) {
         stretches.push((from, at))
       }
     }

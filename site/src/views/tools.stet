@@ -2,6 +2,7 @@
 import browser
 import icons { Icon }
 import widgets/toasts
+import ./world_size { WorldSize }
 import ../paint/poster
 import ../rules/words
 import ../state/stage
@@ -12,6 +13,7 @@ const download_width = 2400.0
 
 pub view Tools() {
   <div class="tools">
+    <WorldSize/>
     <input
       aria-label="Title of the print"
       placeholder="Title"
