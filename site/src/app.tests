@@ -28,6 +28,7 @@ test "the page states its tolerance" {
     role(:dialog),
     "within one millionth of its start, in both position and velocity",
   )
+  expect tab.texts(css("dialog dt")).has("World size")
   tab.press("escape")
   expect tab.count(role(:dialog)) == 0
 }

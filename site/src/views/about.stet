@@ -23,7 +23,8 @@ pub view About() {
         </dd>
         <dt>"Hits"</dt>
         <dd>
-          "A path that hits either world, at the size that it's drawn in the print, is discarded."
+          "A path that hits either world is discarded. The print never has one that would hit a "
+          "world at the size that it's drawn."
         </dd>
         <dt>"Labels"</dt>
         <dd>
@@ -42,6 +43,12 @@ pub view About() {
           "Every closed path is one of a family. A layer's Size slider moves it along that family, "
           "and keeps its label. The slider ends where the next path would hit a world, or the "
           "family goes no farther. Reset returns to the path that you picked."
+        </dd>
+        <dt>"World size"</dt>
+        <dd>
+          "It draws both worlds up to 4 times as wide, in the print and the download, and leaves "
+          "their masses as they are. A thread that a larger world would hit is left out, and so is "
+          "a whole layer if that's its bright one. Shrink the worlds, and they return."
         </dd>
         <dt>"Threads"</dt>
         <dd>
