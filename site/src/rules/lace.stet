@@ -1,7 +1,7 @@
 // The paths of a print, all woven for one setting of the dial.
 import ./design { Origin }
 import ./orbit { Seed, close }
-import ./ribbon { Ribbon, ThreadCount, weave }
+import ./ribbon { Ribbon, ThreadCount, all_miss, weave }
 import ./shape { Bounds, Look }
 import ./worlds { Notch, Worlds }
 
@@ -42,8 +42,7 @@ fn bounds_of(ribbon: Ribbon, look: Look) -> Bounds {
   bounds
 }
 
-// What's left of a strand among these larger worlds.
-pub fn Strand.clear_of(self, worlds: Worlds) -> Strand? {
+fn Strand.clear_of(self, worlds: Worlds) -> Strand? {
   claim (result is none) == (@ribbon.clear_of(worlds) is none)
   claim if result is some(strand) {
     identical(strand.order, @order) and identical(some(strand.ribbon), @ribbon.clear_of(worlds))
@@ -60,6 +59,23 @@ pub fn Lace.add(edit self, strand: Frozen<Strand>) {
   }
 
   if strand.ribbon.middle.worlds == Worlds.at(@notch) { @strands.push(strand) }
+}
+
+// What's left of the lace among these larger worlds.
+pub fn Lace.clear_of(self, worlds: Worlds) -> Lace {
+  claim result.notch == @notch
+  claim every strand in result.strands { all_miss(strand.ribbon, worlds) }
+
+  // Nothing is left out that there's room for, and nothing is added.
+  claim result.strands.size == @strands.count(it => it.ribbon.clear_of(worlds) is not none)
+  claim every kept in result.strands {
+    any whole in @strands {
+      identical(kept.order, whole.order)
+        and identical(some(kept.ribbon), whole.ribbon.clear_of(worlds))
+    }
+  }
+
+  Lace { notch: @notch, strands: @strands.filter_map(it => Frozen.of(try it.clear_of(worlds))) }
 }
 
 pub fn Lace.strand(self, origin: Origin) -> Frozen<Strand>? {

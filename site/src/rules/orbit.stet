@@ -4,7 +4,7 @@ import ./flight { Flight, Launch, Point, finish_of, fly, records }
 import ./motion { State }
 import ./scout { scout }
 import ./winding { winding }
-import ./worlds { World, Worlds, length }
+import ./worlds { World, Worlds, length, own_size }
 
 // A closed path comes back this near to where it began, and to the velocity that it had.
 pub const tolerance = 1e-6
@@ -165,4 +165,13 @@ pub proof fn ends_meet(orbit: Orbit) {
   spec first = points[0]
   spec last = points[points.size - 1]
   claim norm(last.x - first.x, last.y) <= 0.000001 and first.y == 0.0
+}
+
+// At 1×, the print has no need to check a path again.
+pub proof fn misses_own(orbit: Orbit, worlds: Worlds) {
+  require orbit.worlds == worlds
+
+  claim misses(orbit, worlds.enlarged(own_size))
+
+  prove worlds.enlarged(own_size) == worlds
 }

@@ -18,9 +18,14 @@ pub type Ribbon { pub readonly middle: Orbit, pub readonly sides: List<Orbit> }
 
 pub fn Ribbon.thread_count(self) -> Int { 1 + @sides.size }
 
+pub spec fn all_miss(ribbon: Ribbon, worlds: Worlds) -> Bool {
+  misses(ribbon.middle, worlds) and every thread in ribbon.sides { misses(thread, worlds) }
+}
+
 // The threads that miss these larger worlds. There's no ribbon without its middle.
 pub fn Ribbon.clear_of(self, worlds: Worlds) -> Ribbon? {
   claim (result is none) == not misses(@middle, worlds)
+  claim if result is some(ribbon) { all_miss(ribbon, worlds) }
   claim if result is some(ribbon) {
     identical(ribbon.middle, @middle)
       and identical(ribbon.sides, @sides.filter(thread => misses(thread, worlds)))
