@@ -68,6 +68,11 @@ pub fn Lace.clear_of(self, worlds: Worlds) -> Lace {
 
   // Nothing is left out that there's room for, and nothing is added.
   claim result.strands.size == @strands.count(it => it.ribbon.clear_of(worlds) is not none)
+  claim every whole in @strands {
+    whole.ribbon.clear_of(worlds) is none
+      or any kept in result.strands { identical(some(kept.ribbon), whole.ribbon.clear_of(worlds)) }
+  }
+
   claim every kept in result.strands {
     any whole in @strands {
       identical(kept.order, whole.order)

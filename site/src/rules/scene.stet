@@ -1,6 +1,6 @@
 // What the print shows: the worlds at their chosen size, and the lace that there's room for.
 import ./lace { Lace }
-import ./orbit { misses, misses_own }
+import ./orbit { misses_own }
 import ./ribbon { Ribbon, all_miss }
 import ./shape { Bounds }
 import ./worlds { World, WorldSize, Worlds, own_size }
@@ -37,9 +37,6 @@ proof fn misses_its_own_worlds(ribbon: Ribbon, worlds: Worlds) {
   claim all_miss(ribbon, worlds.enlarged(own_size))
 
   misses_own(ribbon.middle, worlds)
-  prove every thread in ribbon.sides { misses(thread, worlds.enlarged(own_size)) } by {
-    misses_own(thread, worlds)
-  }
 }
 
 pub fn Scene.worlds(self) -> Worlds { Worlds.at(@lace.notch).enlarged(@world_size) }
