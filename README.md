@@ -64,6 +64,8 @@ These are about the flight as the page computes it, and about calls that return.
 - A slider's stops depend only on the masses and its starting path, which is stop 0. At the masses
   where a layer was slid, it has that stop's launch, and its slider keeps the same start and stop.
   That the page hands it the right stops, and that these survive a reload, is only tested.
+- At 1× the print's lace is the one that was woven. At a larger World size it has just those threads
+  that miss the enlarged worlds, and whose layer's bright thread does too.
 - Only one action removes layers. That it offers Undo is only tested.
 
 **By a check on every call.** Here the proof is that no code can get round the check.
@@ -71,6 +73,7 @@ These are about the flight as the page computes it, and about calls that return.
 - An `Orbit` finishes within a millionth of its launch, in position and in velocity.
 - Each stride between two of its points, including the one that closes the loop, begins farther from
   each world's surface than the stride is long. So no point is inside a world.
+- The same holds for every thread of a print, with each radius multiplied by its World size.
 - A layer's path closes at every notch of its arc, and at the notch where it was picked or slid, it's
   the one that was chosen. At two neighboring notches it has the same label, and each point of either
   is within 0.2 of a point of the other.
@@ -87,6 +90,7 @@ These are about the flight as the page computes it, and about calls that return.
 They rest on Stet's model of a page, which is experimental.
 
 - It traces each thread of each layer that it's given, once.
+- The worlds that it paints are those of the lace, enlarged by the size that its threads miss.
 - The legend has a line for each of those layers, with that layer's own name and label.
 - The caption has the design's title, and the masses that the lace was woven for.
 
@@ -110,6 +114,9 @@ They rest on Stet's model of a page, which is experimental.
   pixels of the print, the moons, a card and the downloaded file. They find each thread where the
   model puts it, and compare the screen with the download. Painted words are compared with those of
   other prints, and aren't read, so only the eye has checked that they're legible.
+- **Rules 7 and 8.** Tests measure both disks on the screen and in the file, and compare the files
+  from before and after World size is moved and put back. It's also only tested that the disks are
+  whole in the print, how far a glow reaches, and that a moon or a glimpse keeps out of them.
 - The controls, saving, the layout on a phone, and the figures and lists that are shown.
 
 ## Choices where the brief is silent
@@ -123,6 +130,8 @@ They rest on Stet's model of a page, which is experimental.
   line of the legend. It stays in the list, names the world, and can still be slid clear.
 - The search, the dial's arcs and the ends of a Size slider go by the worlds at 1×. So a card can be
   picked that the print has no room for. Such a card's path isn't glimpsed on the print.
+- World size says how many paths it has left out, as in "9 paths don't fit". The first print keeps
+  all 42 up to 1.75×, and loses both flowers at 3.25×.
 - A world's glow reaches no farther beyond its rim than it does at 1×.
 - Every launch is at right angles to the line through the worlds, so every path mirrors itself.
   Lopsided ones, such as a Trojan asteroid's, aren't looked for.
@@ -157,7 +166,8 @@ They rest on Stet's model of a page, which is experimental.
   the same ten seconds.
 - The faint threads may jump as the dial turns, since rule 4 is for the bright one. They're woven
   afresh at each notch, so when a family runs out on one side, they move to the other.
-- The print fits whatever is drawn, so when a layer is lost or slid, the others can change size.
+- The print fits whatever is drawn, so when a layer is lost, slid or left out, or a world grows
+  past the lace, the others can change size.
 - The page needn't work offline. It may have to fetch a worker again. If it can't, it asks for a
   reload, and until then the print and the download can lack a layer.
 

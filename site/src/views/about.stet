@@ -48,7 +48,8 @@ pub view About() {
         <dd>
           "It draws both worlds up to 4 times as wide, in the print and the download, and leaves "
           "their masses as they are. A thread that a larger world would hit is left out, and so is "
-          "a whole layer if that's its bright one. Shrink the worlds, and they return."
+          "a whole layer if that's its bright one. Shrink the worlds, and they return. The "
+          "cards, the dial's arcs and the ends of a Size slider go by the worlds at 1×."
         </dd>
         <dt>"Threads"</dt>
         <dd>
