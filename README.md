@@ -27,8 +27,8 @@ It's written in Stet, whose pages are experimental. It has only been tried in Ch
 1. A path is called closed only if it returns to within **one millionth** in both position and
    velocity. A length of 1 is the distance between the worlds, and a speed of 1 is how fast they
    pass each other.
-2. A path that hits either world is discarded. No path is drawn that would hit a world at the size
-   that the print shows it.
+2. A path that hits either world is discarded. The print has none that would hit a world at the size
+   that it's shown.
 3. Each label gives the whole number of times that the path winds round each world, with ↺ for
    counterclockwise and ↻ for clockwise. Turns in opposite directions cancel.
 4. A layer's bright thread doesn't leap as the dial turns. From one notch to the next it keeps its
