@@ -48,51 +48,53 @@ can make an `Orbit`, and every path that's drawn is one. That includes paths rea
 
 ### What's proved
 
-These are about the flight as the page computes it, and about calls that return.
+These are about the flight as the page computes it, and about calls that return. A *notch* is one
+setting of the dial, and a *stop* is one setting of a Size slider. A path is recorded as a list of
+points, and those are what's drawn, counted and checked for hits.
 
 **By the way that they're worked out:**
 
-- An `Orbit` holds the flight of its own launch past its own worlds. Its recorded points, which are
-  what's drawn, counted and checked for hits, begin at the launch and end at the finish, one whole
-  period later. Each comes at most 0.0401 in time after the one before.
-- Its two labels are counts of its own points' crossings of the line through the worlds, and each
-  count is the same on a world's left as on its right.
+- A path is the flight of its own launch past its own worlds. Its points run from the launch to the
+  finish, one whole lap later, and each comes at most 0.0401 in time after the one before.
+- Its label counts how often those points cross the line through the worlds. Each count is the same on
+  a world's left as on its right.
 - A shelf has just the cards that were given its shape. Finding more never moves or removes a card,
   though new masses or speeds start a new gallery.
-- Removing, restyling, sliding or putting back a layer leaves the design's other layers as they were.
-  Sliding changes nothing of a layer but its slide, and putting it back restores that.
 - A slider's stops depend only on the masses and its starting path, which is stop 0. At the masses
-  where a layer was slid, it has that stop's launch, and its slider keeps the same start and stop.
-  That the page hands it the right stops, and that these survive a reload, is only tested.
-- At 1× the print's lace is the one that was woven. At a larger World size it has just those threads
-  that miss the enlarged worlds, and whose layer's bright thread does too.
-- Only one action removes layers. That it offers Undo is only tested.
+  where a layer was last slid, it has that stop's path, and its slider keeps the same start and stop.
+- At 1×, World size leaves out no thread. Above that, it leaves out just those that fail the check for
+  hits below, and every thread of a layer whose bright one fails it.
+- An edit that removes, restyles, slides or puts back one layer leaves the other layers as they were.
+  A slide keeps the layer's color and number of threads. Putting a layer back restores those and its
+  slide, but not its place in the list.
+
+The last of these is about one edit to the design. Which edits a control makes is only tested, and
+there's a known bug: moving one Size slider can also slide a layer that was removed and brought back
+([REVIEWS.md](REVIEWS.md)).
 
 **By a check on every call.** Here the proof is that no code can get round the check.
 
-- An `Orbit` finishes within a millionth of its launch, in position and in velocity.
-- Each stride between two of its points, including the one that closes the loop, begins farther from
-  each world's surface than the stride is long. So no point is inside a world.
-- The same holds for every thread of a print, with each radius multiplied by its World size.
-- A layer's path closes at every notch of its arc, and at the notch where it was picked or slid, it's
-  the one that was chosen. At two neighboring notches it has the same label, and each point of either
-  is within 0.2 of a point of the other.
+- A path finishes within a millionth of its launch, in position and in velocity.
+- No point of a path is inside a world. Each is farther from both surfaces than it is from the next
+  point. For the threads of a print, that holds with the worlds at their World size.
+- A layer's path closes at every notch of its arc. At the notch where it was last slid, or else where
+  it was picked, it's the one that was chosen. At two neighboring notches it has the same label, and
+  each point of either path is within 0.2 of a point of the other.
 - Every stop of a slider closes. Two neighboring stops have the same label, and each point of either
   is within 0.1 of a point of the other.
-- All the threads of a layer have the same label and the same worlds. The layers of a woven print all
-  have the worlds of one setting of the dial.
+- All the threads of a layer have the same label. All the layers of a print are for the same masses.
 - Every path in a gallery is for that gallery's masses, and starts at a speed in its range.
 - A design has at most eight layers. A path isn't added if it's taken for one that's there already.
   Telling which paths are the same is only tested.
 - Download never paints a print that has no path in it.
 
-**About the painter.** These say what it hands to the helpers that trace a path and write a line.
-They rest on Stet's model of a page, which is experimental.
+**About the painter.** These say what it asks to have drawn, and not what reaches the canvas. They
+rest on Stet's model of a page, which is experimental.
 
 - It traces each thread of each layer that it's given, once.
-- The worlds that it paints are those of the lace, enlarged by the size that its threads miss.
+- If it paints a world, it asks for the World size that those threads were checked against.
 - The legend has a line for each of those layers, with that layer's own name and label.
-- The caption has the design's title, and the masses that the lace was woven for.
+- The caption has the design's title, and the masses that those threads were flown for.
 
 ### What's only tested
 
@@ -117,6 +119,9 @@ They rest on Stet's model of a page, which is experimental.
 - **Rules 7 and 8.** Tests measure both disks on the screen and in the file, and compare the files
   from before and after World size is moved and put back. It's also only tested that the disks are
   whole in the print, how far a glow reaches, and that a moon or a glimpse keeps out of them.
+- **That a layer is never removed without an offer of Undo.** It's proved that the code for removing
+  one has a single caller, but not that it offers Undo, or that nothing replaces the whole design.
+- That each slider is handed its own layer's stops, and that a slide survives a reload.
 - The controls, saving, the layout on a phone, and the figures and lists that are shown.
 
 ## Choices where the brief is silent
