@@ -66,3 +66,81 @@ README.md allows each of these, but they could hurt a user.
 - I also tried two windows at once, eight removals and eight Undos, full storage, empty, long and
   right-to-left titles, Download while the dial turns, and a finger at 390 by 800. At the usual font,
   no control under the print is covered in 80 window sizes, from 320 to 2560 wide.
+
+## 2027-01-09, second review, at 9d4cd9b
+
+I looked where the first review didn't: scrolling on a phone, the browser's own settings and
+failures, and other masses and speeds. It was all in Chromium, with touch and high contrast emulated.
+Cards are counted as above. I didn't try the first review's findings again.
+
+### Bugs
+
+**1. On a phone, scrolling the page can overwrite a layer's Size.**
+
+- *Input.* At 390 by 800, slide the blue Bean five stops right, to 1.81 tall. Put a finger on that
+  slider's track, four fifths of the way along, and swipe straight up to scroll to the gallery.
+- *Right answer.* The page scrolls, and the design stays as it was. She has to scroll past every
+  layer to reach the gallery, and a Size slider is 256 by 35 pixels of each row.
+- *What it did.* The page scrolled, and the Bean went to stop 40, 2.78 tall. That was saved, with no
+  Undo. Reset would go to stop 0, and not to her slide.
+- The same swipe took World size from 1× to 3.5×, where both flowers are left out, and the slowest
+  speed from 0 to 0.85. A bare slider on a blank page also moves, so confirm it on a real phone.
+
+**2. On a phone or a tablet, picking one of the first cards moves the gallery under her finger.**
+
+- *Input.* On a first visit at 390 by 800, scroll until the 4th card of Petals ("9 petals") is about
+  590 pixels down the screen. Tap it, and a second later tap the same spot to take it out again.
+- *Right answer.* The card stays put, as cards farther down do, and the print has its four layers.
+- *What it did.* The gallery jumped down 137 pixels, nearly a whole row. The second tap picked the
+  1st card, so the print had six layers.
+- With the 1st card 660 pixels down, the jump takes it mostly off the screen. At 820 by 1180, cards
+  in the first four rows jumped. At 1024 by 768 with a mouse, the first two rows did, by 114 pixels.
+
+**3. If the browser's graphics restart, the print and the cards stay blank.**
+
+- *Input.* Open the page with canvases drawn by the GPU, let the search finish, and restart the GPU
+  process, as a driver's reset does. I used `--use-angle=swiftshader --ignore-gpu-blocklist
+  --enable-gpu-rasterization`, and DevTools' `Browser.crashGpuProcess`.
+- *Right answer.* The pictures come back, as the moons do. The browser gave the print's canvas back,
+  with a `contextrestored` event.
+- *What it did.* Thirty seconds later the print had only its moons, the cards had no pictures, and
+  nothing said why. Picking a card brought the print back. The cards stayed blank until I went to
+  another shelf and back. The design wasn't lost.
+
+**4. In high-contrast mode, layers have no colors, and a light theme all but hides the cards' paths.**
+
+- *Input.* Open the page with `forced-colors: active`, which is what Windows' contrast themes set.
+- *Right answer.* She can tell the cards' shapes, read the dial, and see which layer is which.
+- *What it did.* With a light theme, each card that isn't picked is a very pale blue path on white.
+  The dial's handle and its "81.3 : 1" are cream on white. With a light or a dark theme, every
+  layer's color button is an empty box, so nothing in the list says which Bean is the blue one.
+
+### For the owner to decide
+
+README.md allows each of these, or says that it's only tested.
+
+1. **Size can run backward.** The first slider that she meets, the gold flower's, goes from 1.14 tall
+   to 0.80 in ten stops to the right. Of 358 sliders at eight other masses, 68 are shorter there too.
+2. **A card can show its path touching Pearl,** though paths that hit are said to be discarded. See the
+   14th, 79th and 86th cards of Petals. The paths do miss, but Pearl's dot is larger than Pearl.
+3. **A flower's name can miscount its petals.** The 86th card has three, one of them dented, and is
+   called "4 petals". The 57th has a dented petal too, which is counted once.
+4. **Undo can erase newer work.** Remove the gold flower, pick its card again, slide it, and press the
+   Undo that's still showing. The new slide is gone, and that can't be undone.
+5. **Download doesn't wait for a Size that was moved during "Finding sizes…".** Pick the 80th card,
+   press End on its Size, and download at once. It's saved while the layer is still "9 petals", and
+   then the screen changes to "16 petals".
+
+### What held
+
+- I built the rules as a native program, and flew about 287,000 of their paths again with a separate
+  integrator. They were the cards and 15 threads of each at 57 other masses, and at the landmarks with
+  six narrow ranges of speeds and with ten rounds of search. For 358 cards, I flew every notch and stop
+  too. All closed, missed both worlds at 1× and had the right labels, and nothing panicked. The worst
+  gap was 8.6e-7.
+- Eight long layers, set to 15 threads, reloaded at other masses in under two seconds. Four minutes of
+  "Turn by itself" with them showed no steady growth in memory.
+- I also tried blocked storage, leaving the page and going Back, moving the speeds with two windows
+  open, both speeds equal, a double click on Remove, and Shift+Tab under the phone's print. Titles kept
+  their text when typed by an input method, or with emoji or control characters, and the files that I
+  saved under odd titles had safe names.
