@@ -64,3 +64,25 @@ pub fn enlarged(take design: Design, world_size: Int) -> Design {
   design.world_size = world_size
   design
 }
+
+// Opens the page on a touch screen. Without a design, it's a first visit, and the search is done.
+pub fn open_by_touch(width: Int, height: Int, design: Design? = none) -> BrowserTab {
+  tab = open_blank_tab()
+  tab.add_touch_screen()
+  tab.resize(width, height)
+  tab.set_reduced_motion(true)
+  if design is some(it) {
+    tab.store(:local, "design", json.encode(it))
+    tab.store(:local, "speeds", `{"slowest":250,"fastest":250}`)
+  }
+
+  tab.visit("/")
+  wait(2s)
+  tab
+}
+
+// Scrolls the page until the top of this is `y` pixels down the screen, or as near as it can be.
+pub fn scroll_to(tab: BrowserTab, target: Str, y: F64) {
+  tab.scroll_by(css("#overlay"), 0.0, tab.bounding_box(target).y - y)
+  wait(100ms)
+}
