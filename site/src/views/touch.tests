@@ -1,24 +1,20 @@
 import test_tabs { BrowserTab, css, wait }
-import ./visits { open_by_touch, scroll_to }
+import ./visits { design_of, open_by_touch, scroll_to }
 
 with test_tabs
 
+const page = css("main")
 const blue_size = css(".layer:nth-child(3) .size input")
 const world_size = css(".world-size input")
 
 fn text(tab: BrowserTab, selector: Str) -> Text { tab.texts(css(selector)).join(" | ") }
 
-// Puts a finger on a slider, `along` of the way from its left end, and moves it without lifting it.
-fn move_finger(tab: BrowserTab, slider: Str, along: F64, dx: F64, dy: F64) {
+// Puts a finger on a slider, `along` of the way from its left end, moves it and lifts it.
+fn swipe(tab: BrowserTab, slider: Str, along: F64, dx: F64, dy: F64) {
   box = tab.bounding_box(slider)
   (x, y) = (along * box.width, box.height / 2.0)
   tab.finger_down(slider, x, y)
   if (dx, dy) != (0.0, 0.0) { tab.finger_move(slider, x + dx, y + dy) }
-  wait(100ms)
-}
-
-fn swipe(tab: BrowserTab, slider: Str, along: F64, dx: F64, dy: F64) {
-  move_finger(tab, slider, along, dx, dy)
   tab.finger_up()
   wait(1s)
 }
@@ -53,4 +49,85 @@ test "a sideways drag or a tap sets a slider" {
   scroll_to(tab, world_size, 600.0)
   swipe(tab, world_size, 0.99, 0.0, 0.0)
   expect text(tab, ".setting") == "4×"
+}
+
+fn saved(tab: BrowserTab) -> List<Text?> {
+  ["design", "notch", "speeds"].map(key => tab.stored(:local, key))
+}
+
+// What the page shows includes each slider's value.
+fn state(tab: BrowserTab) -> (Text, List<Text?>) { (tab.screen(), saved(tab)) }
+
+// Each is where a finger goes, from where it came down. Some waver before they set off.
+const scrolls: List<List<(F64, F64)>> = [
+  [(0.0, -90.0)],
+  [(0.0, 90.0)],
+  [(60.0, -70.0)],
+  [(-64.0, -64.0)],
+  [(6.0, 0.0), (6.0, 90.0)],
+  [(0.0, -40.0), (-90.0, -40.0)],
+]
+
+// This finds the sliders on the page, so it covers any that's added.
+test "no touch that scrolls the page changes anything, even for a moment, whichever slider it's on" {
+  set_time_limit(240s)
+  (width, height) = each((390, 800), (820, 700))
+  tab = open_by_touch(width, height, design: design_of([:bean]))
+  tab.type("Slowest launch", "240")
+  wait(2s)
+  before = state(tab)
+  sliders = css("input[type=range]")
+  expect tab.count(sliders) >= 5
+  for at in 0..tab.count(sliders) {
+    for i, moves in scrolls {
+      scroll_to(tab, page, -60.0)
+      scroll_to(tab, page, min(-60.0, 440.0 - tab.bounding_boxes(sliders)[at].y))
+      box = tab.bounding_boxes(sliders)[at]
+      top = tab.bounding_box(page).y
+      (x, y) = (box.x + [0.3, 0.7][i % 2] * box.width, box.y + box.height / 2.0)
+      tab.finger_down(page, x, y - top)
+      for (dx, dy) in moves {
+        wait(50ms)
+        expect state(tab) == before
+        tab.finger_move(page, x + dx, y + dy - tab.bounding_box(page).y)
+      }
+
+      tab.finger_up()
+      wait(500ms)
+      expect tab.bounding_box(page).y != top and state(tab) == before
+    }
+  }
+}
+
+fn number(text: Text?) -> F64 { text?.to_float() else panic("it's a number") }
+
+// The thumb is 16 pixels wide, and is at the step that's nearest to `x`, give or take a pixel.
+fn expect_thumb_at(tab: BrowserTab, slider: Str, x: F64) {
+  (low, high) = (number(tab.attribute(slider, "min")), number(tab.attribute(slider, "max")))
+  step = number(tab.attribute(slider, "step") else "1")
+  box = tab.bounding_box(slider)
+  scale = (box.width - 16.0) / (high - low)
+  thumb = box.x + 8.0 + scale * (number(tab.value(slider)) - low)
+  expect thumb.is_near(x, 0.5 * step * scale + 1.0)
+}
+
+test "each slider follows a tap, and follows a sideways drag before it ends" {
+  set_time_limit(240s)
+  tab = open_by_touch(390, 800, design: design_of([:bean]))
+  for slider in [css(".size input"), css(".more input"), world_size, "Slowest launch"] {
+    scroll_to(tab, slider, 600.0)
+    for (along, dx, dy) in [(0.7, 0.0, 0.0), (0.5, -50.0, 0.0), (0.3, 60.0, -30.0)] {
+      box = tab.bounding_box(slider)
+      (x, y) = (box.x + along * box.width, box.y + box.height / 2.0 - tab.bounding_box(page).y)
+      before = saved(tab)
+      tab.finger_down(page, x, y)
+      if dx == 0.0 { tab.finger_up() } else { tab.finger_move(page, x + dx, y + dy) }
+      wait(100ms)
+      expect saved(tab) != before
+      expect_thumb_at(tab, slider, x + dx)
+      if dx != 0.0 { tab.finger_up() }
+      wait(100ms)
+      expect_thumb_at(tab, slider, x + dx)
+    }
+  }
 }
