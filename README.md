@@ -39,6 +39,8 @@ It's written in Stet, whose pages are experimental. It has only been tried in Ch
    reached, even after a reload or a turn of the dial and back.
 7. The download shows each world at the same size, beside the lace, as the screen does.
 8. Moving World size and putting it back gives exactly the print that she had.
+9. Scrolling never changes her design. A touch that scrolls the page leaves every slider and the
+   gallery as they were. A tap or a sideways drag sets a slider.
 
 The first four hold for a slid layer as for any other.
 
@@ -163,6 +165,9 @@ rest on Stet's model of a page, which is experimental.
   has been slid at other masses, only Reset is sure to bring back exactly the path that was picked.
 - A card shows its path beside both worlds, and gives its height. If that leaves the path small, it
   also has a close-up.
+- A finger sets a slider when it lifts, or once it has gone 8 pixels, and more across than down. One
+  that lands while the page is still gliding only catches it. A finger on the dial turns it, whichever
+  way it moves, and never scrolls.
 - On a phone, the print shrinks to two thirds as the page is scrolled, and then stays at the top.
 - Two launches for the same masses are one path if their places, speeds and periods are each within a
   millionth. So a card keeps its tick when other speeds find it again.

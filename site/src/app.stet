@@ -9,6 +9,7 @@ import ./views/print { Print }
 import ./views/search { Search }
 import ./views/shelves { Shelves }
 import ./views/tools { Tools }
+import ./views/touch
 
 // Nearly all of the page's time goes on flying moons, which is many times faster in Wasm.
 const config = site.Config { base: "./", wasm: ["site/src/rules/flight", "site/src/rules/scout"] }
@@ -17,7 +18,7 @@ const config = site.Config { base: "./", wasm: ["site/src/rules/flight", "site/s
 claim never uses Design.remove except [studio.remove_layers]
 
 view Page() {
-  <main class="dark studio">
+  <main class="dark studio" on.mount={touch.guard_sliders()}>
     <header>
       <h1>"Lace Around Two Worlds"</h1>
       <p>

@@ -73,18 +73,22 @@ test "no touch that scrolls the page changes anything, even for a moment, whiche
   set_time_limit(240s)
   (width, height) = each((390, 800), (820, 700))
   tab = open_by_touch(width, height, design: design_of([:bean]))
-  tab.type("Slowest launch", "240")
+  for thumb in ["Slowest launch", "Fastest launch"] { tab.type(thumb, "125") }
   wait(2s)
   before = state(tab)
   sliders = css("input[type=range]")
   expect tab.count(sliders) >= 5
-  for at in 0..tab.count(sliders) {
+  scroll_to(tab, page, 0.0)
+  for at, unscrolled in tab.bounding_boxes(sliders) {
     for i, moves in scrolls {
-      scroll_to(tab, page, -60.0)
-      scroll_to(tab, page, min(-60.0, 440.0 - tab.bounding_boxes(sliders)[at].y))
+      // This puts the slider below a phone's print, with room to scroll either way.
+      scroll_to(tab, page, min(-60.0, 500.0 - unscrolled.y))
       box = tab.bounding_boxes(sliders)[at]
       top = tab.bounding_box(page).y
-      (x, y) = (box.x + [0.3, 0.7][i % 2] * box.width, box.y + box.height / 2.0)
+
+      // Whole pixels keep a diagonal exact.
+      x = (box.x + [0.3, 0.7][i % 2] * box.width).round()
+      y = (box.y + box.height / 2.0).round()
       tab.finger_down(page, x, y - top)
       for (dx, dy) in moves {
         wait(50ms)
@@ -129,5 +133,19 @@ test "each slider follows a tap, and follows a sideways drag before it ends" {
       wait(100ms)
       expect_thumb_at(tab, slider, x + dx)
     }
+  }
+}
+
+// A test's page doesn't glide by itself, so this sends the events of one that does.
+test "a finger that catches the page as it glides doesn't set the slider that it lands on" {
+  set_time_limit(120s)
+  tab = open_by_touch(390, 800, design: design_of([:bean]))
+  for (events, setting) in [
+    ("pointercancel scroll", "1×"),
+    ("pointercancel scroll scrollend", "4×"),
+  ] {
+    for event in events.words() { tab.fire_event(page, event) }
+    swipe(tab, world_size, 0.99, 0.0, 0.0)
+    expect text(tab, ".setting") == setting
   }
 }
