@@ -1,6 +1,6 @@
 import json
 import test_tabs { BrowserTab, TestColor, css, wait }
-import ./visits { design_of, open_with, path_count, slid_to_left_end }
+import ./visits { card, design_of, open_with, path_count, slid_to_left_end }
 import ../rules/design { Design }
 import ../rules/gallery { Batch, Gallery }
 import ../rules/model { fly_slowly }
@@ -14,8 +14,6 @@ fn search_between(tab: BrowserTab, slowest: Int, fastest: Int) {
   tab.type("Fastest launch", "{fastest}")
   wait(1s)
 }
-
-fn card(number: Int) -> Text { css(".shelf li:nth-child({number}) button") }
 
 test "the counts, the shelves and the labels are those of the search that was asked for" {
   set_time_limit(120s)

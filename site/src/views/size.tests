@@ -1,6 +1,6 @@
 import json
 import test_tabs { BrowserTab, css, open_tab, wait }
-import ./visits { design_of, enlarged, open_with, path_count }
+import ./visits { card, design_of, download_file, enlarged, open_searched, open_with, path_count }
 import ../rules/design { Design }
 
 with test_tabs
@@ -10,6 +10,7 @@ const gold = 1
 const violet = 2
 const blue = 3
 const pink = 4
+const picked = 5
 
 fn part(row: Int, selector: Str) -> Text { css(".layer:nth-child({row}) {selector}") }
 fn slider(row: Int) -> Text { part(row, ".size input") }
@@ -236,4 +237,59 @@ test "a layer that's slid into an enlarged world keeps its slider, and can be sl
   expect tab.is_focused(slider(1)) and tab.bounding_box(slider(1)) == box
   press(tab, 1, "right", times: 5)
   expect text(tab, 1, ".more") == "1 thread" and path_count(tab) == 1
+}
+
+// A row's name and height, and its Reset if it has one.
+fn summary(tab: BrowserTab, row: Int) -> Text {
+  tab.texts(part(row, ":is(b, .height span, .reset)")).join(", ")
+}
+
+fn arcs(tab: BrowserTab) -> List<Text?> {
+  List.filled_by(
+    tab.count(css(".span")),
+    i => tab.attribute(css(".span:nth-of-type({i + 3})"), "d"),
+  )
+}
+
+test "trying a Size at other masses and putting it back gives the print that she had" {
+  set_time_limit(240s)
+  tab = open_worked_out(Design.starter())
+  before = (download_file(tab).body, arcs(tab))
+  turn_to(tab, "Twins")
+  expect height(tab, gold) == 0.83
+  press(tab, gold, "right")
+  expect height(tab, gold) == 0.85 and tab.count(css(".reset")) == 1
+  if each(false, true) {
+    tab.reload()
+    wait(1s)
+  }
+
+  press(tab, gold, "left")
+  expect height(tab, gold) == 0.83 and tab.count(css(".reset")) == 0
+  turn_to(tab, "Earth & Moon")
+  expect summary(tab, gold) == "4 petals, 1.14 tall"
+  is_same = (download_file(tab).body, arcs(tab)) == before
+  expect is_same
+}
+
+test "a flower that's slid away and back at other masses doesn't come back as a ring" {
+  set_time_limit(240s)
+  tab = open_searched()
+  tab.click(card(34))
+  turn_to(tab, "Pluto & Charon")
+  for key in ["right", "left"] { press(tab, picked, key) }
+  turn_to(tab, "Earth & Moon")
+  expect summary(tab, picked) == "8 petals, 1.46 tall"
+}
+
+test "undoing a slide at other masses keeps the slide before it, which can be undone in turn" {
+  set_time_limit(240s)
+  tab = open_worked_out(Design.starter())
+  press(tab, blue, "right", times: 5)
+  turn_to(tab, "Twins")
+  for key in ["right", "left"] { press(tab, blue, key) }
+  turn_to(tab, "Earth & Moon")
+  expect summary(tab, blue) == "Bean, 1.81 tall, Reset"
+  press(tab, blue, "left", times: 5)
+  expect summary(tab, blue) == "Bean, 1.65 tall"
 }

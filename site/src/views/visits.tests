@@ -65,6 +65,18 @@ pub fn enlarged(take design: Design, world_size: Int) -> Design {
   design
 }
 
+// A first visit, once the search is done.
+pub fn open_searched(width: Int = 1440, height: Int = 900) -> BrowserTab {
+  tab = open_blank_tab()
+  tab.resize(width, height)
+  tab.set_reduced_motion(true)
+  tab.visit("/")
+  wait(2s)
+  tab
+}
+
+pub fn card(number: Int) -> Text { css(".shelf li:nth-child({number}) button") }
+
 // Opens the page on a touch screen. Without a design, it's a first visit, and the search is done.
 pub fn open_by_touch(width: Int, height: Int, design: Design? = none) -> BrowserTab {
   tab = open_blank_tab()
