@@ -90,6 +90,30 @@ pub proof fn stays_as_slid(layer: Layer, setting: Setting, family: Family, track
   }
 }
 
+// They follow the dial from the same path, so they have the same arc, and the same path at every
+// notch. They also have the same name, the same slider and the same need for Reset.
+spec fn are_alike(a: Layer, b: Layer) -> Bool {
+  identical(a.path(), b.path())
+    and identical(a.slide?.setting, b.slide?.setting)
+    and identical(a.slide?.name, b.slide?.name)
+}
+
+spec fn moved(layer: Layer, start: Origin, stop: Int, family: Family) -> Layer {
+  require family.first() <= stop <= family.last()
+
+  Layer { ..layer, slide: layer.slide_to(Setting { start, stop }, family) }
+}
+
+// Trying a Size does no harm. A slider begins at stop 0 wherever its layer wasn't last slid, and
+// sliding it away and back leaves the layer as it was, whichever stops it passes on the way.
+pub proof fn slides_back(layer: Layer, start: Origin, stop: Int, family: Family) {
+  require family.first() <= stop <= family.last()
+
+  spec back = moved(moved(layer, start, stop, family), start, 0, family)
+  claim if layer.slide?.setting.start.notch != start.notch { are_alike(back, layer) }
+  claim if stop != 0 { are_alike(back, moved(layer, start, 0, family)) }
+}
+
 // Slid or not, a layer keeps to its track, so it doesn't leap at the notch where it was slid.
 pub proof fn keeps_to_its_track(layer: Layer, notch: Notch) {
   spec track = follow(layer.path().notch, layer.path().seed)

@@ -293,3 +293,30 @@ test "undoing a slide at other masses keeps the slide before it, which can be un
   press(tab, blue, "left", times: 5)
   expect summary(tab, blue) == "Bean, 1.65 tall"
 }
+
+test "wherever a layer has been slid, a slide away and back leaves it as it was, and in her hand" {
+  set_time_limit(240s)
+  tab = open_worked_out(design_of([:bean]))
+  for landmark in ["Pluto & Charon", "Twins", "Earth & Moon"] {
+    turn_to(tab, landmark)
+    before = (tab.texts(css(".layer")), figures(tab, 1), arcs(tab))
+    press(tab, 1, "right")
+    tab.reload()
+    wait(1s)
+
+    // The second press passes through the stop where it began.
+    tab.focus(slider(1))
+    always(
+      () => tab.is_focused(slider(1)) and path_count(tab) == 1,
+      () => {
+        for key in ["left", "left", "right"] {
+          tab.press(key)
+          wait(100ms)
+        }
+      },
+    )
+
+    expect (tab.texts(css(".layer")), figures(tab, 1), arcs(tab)) == before
+    press(tab, 1, "right", times: 2)
+  }
+}
