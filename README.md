@@ -41,6 +41,9 @@ It's written in Stet, whose pages are experimental. It has only been tried in Ch
 8. Moving World size and putting it back gives exactly the print that she had.
 9. Scrolling never changes her design. A touch that scrolls the page leaves every slider and the
    gallery as they were. A tap or a sideways drag sets a slider.
+10. Sliding a layer away and back to the stop where it began leaves it as it was, at every mass, with
+    any earlier slide. That lasts through a reload or a turn of the dial, until she slides it at yet
+    other masses.
 
 The first four hold for a slid layer as for any other.
 
@@ -64,6 +67,8 @@ points, and those are what's drawn, counted and checked for hits.
   though new masses or speeds start a new gallery.
 - A slider's stops depend only on the masses and its starting path, which is stop 0. At the masses
   where a layer was last slid, it has that stop's path, and its slider keeps the same start and stop.
+- A layer that's slid at new masses and then back to stop 0, by any route, has the path, name and
+  slide that it had before. So it has the same arc.
 - At 1×, World size leaves out no thread. Above that, it leaves out just those that fail the check for
   hits below, and every thread of a layer whose bright one fails it.
 - An edit that removes, restyles, slides or puts back one layer leaves the other layers as they were.
@@ -161,8 +166,9 @@ rest on Stet's model of a page, which is experimental.
 - Stops are worked out once the dial rests, a layer at a time. That takes about two seconds for the
   first print, and nearly twenty for eight of the longest paths. A slider can be moved meanwhile, and
   the layer follows when its stops are known, unless the dial is turned first.
-- A layer that's slid back to stop 0, at the masses where it was picked, is no longer slid. Once it
-  has been slid at other masses, only Reset is sure to bring back exactly the path that was picked.
+- Going back to stop 0 undoes a slide, and the slide before it can then be undone too. Older ones
+  aren't remembered, and nor is what came before a slide that an earlier version of the page saved.
+  Such a layer stays slid at stop 0, unless that's the path that was picked. Reset always goes there.
 - A card shows its path beside both worlds, and gives its height. If that leaves the path small, it
   also has a close-up.
 - A finger sets a slider when it lifts, or once it has gone 8 pixels, and more across than down. One

@@ -40,7 +40,11 @@ pub fn Origin.is_same_path(self, other: Origin) -> Bool {
 pub data Setting { start: Origin, stop: Int }
 
 // The stop's own launch and name are kept too, so that a layer needn't wait for its slider.
-pub data Slide { setting: Setting, seed: Seed, name: Text }
+// `before` is what the layer had before it was slid at these masses, and what it had before that.
+// It's empty if that's no longer known.
+pub data Slide { setting: Setting, seed: Seed, name: Text, before: List<Earlier> = [] }
+
+pub type Earlier = unslid | slid(setting: Setting, seed: Seed, name: Text)
 
 // `origin` and `name` are those of the path that was picked, wherever it has been slid to.
 pub data Layer { origin: Origin, name: Text, ink: Ink, threads: ThreadCount, slide: Slide? = none }
@@ -63,21 +67,49 @@ pub fn Layer.setting_at(self, notch: Notch, track: Track?) -> Setting? {
   Setting { start: Origin { notch, seed: try @seed_at(notch, track) }, stop: 0 }
 }
 
-// `family` has the stops for the setting's start. A layer that's back on the path that was picked
-// has no slide.
+// The `before` of a slide at these masses. It has at most two items, so that the saved design
+// doesn't keep growing.
+fn Layer.before_sliding_at(self, notch: Notch) -> List<Earlier> {
+  slide = @slide else return [:unslid]
+  if slide.setting.start.notch == notch { return slide.before }
+  latest = Earlier.slid(slide.setting, slide.seed, slide.name)
+  if slide.before.first() is some(older) { [latest, older] } else { [latest] }
+}
+
+// The slide that a layer is left with when one with this `before` is undone.
+fn undone(before: [Earlier]) -> Slide? {
+  require not before.is_empty()
+
+  :slid(setting, seed, name) = before[0] else return none
+  Slide { setting, seed, name, before: before[1..] }
+}
+
+// `family` has the stops for the setting's start. Stop 0 undoes the slide. It wouldn't do to follow
+// the dial from that stop's path, which needn't lead back the way that it came.
 pub fn Layer.slide_to(self, setting: Setting, family: Family) -> Slide? {
   require family.first() <= setting.stop <= family.last()
 
+  before = @before_sliding_at(setting.start.notch)
+  if setting.stop == 0 and not before.is_empty() { return undone(before) }
   if setting == (Setting { start: @origin, stop: 0 }) { return none }
   stop = family.at(setting.stop)
-  Slide { setting, seed: stop.seed, name: stop.name }
+  Slide { setting, seed: stop.seed, name: stop.name, before }
+}
+
+// The path that undoing its slide would return it to, if that's for other masses.
+pub fn Layer.earlier_path(self) -> Origin? {
+  before = (try @slide).before
+  if before.is_empty() { return none }
+  path = Layer { ..self, slide: undone(before) }.path()
+  if path.notch == @path().notch { none } else { path }
 }
 
 // Where a layer was slid, it has that stop's path, and its slider has the same start and stop,
 // whatever it had before and wherever the dial has been. So its stops are worked out the same
-// again.
+// again. A slide that's undone is left to `slides_back`.
 pub proof fn stays_as_slid(layer: Layer, setting: Setting, family: Family, track: Track?) {
   require family.first() <= setting.stop <= family.last()
+  require setting.stop != 0 or layer.before_sliding_at(setting.start.notch).is_empty()
 
   spec slid = Layer { ..layer, slide: layer.slide_to(setting, family) }
   spec notch = setting.start.notch

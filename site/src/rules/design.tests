@@ -114,8 +114,32 @@ test "sliding at other masses starts from the path that's shown there" {
   set_time_limit(120s)
   five = slid(starter_layers[2], 100, 5)
   shown = follow(100, five.path().seed)?.at(300) else panic("it goes this far")
-  expect slid(five, 300, 0).path() == Origin { notch: 300, seed: shown }
-  expect slid(five, 300, 2).slide?.setting.start.seed == shown
+  expect slid(five, 300, 0) == five
+  expect slid(five, 300, 2).slide?.setting.start == Origin { notch: 300, seed: shown }
+}
+
+test "the last two slides can be undone in turn, and no more are saved" {
+  set_time_limit(120s)
+  var layers: List<Layer> = [starter_layers[2]]
+  for notch in [200, 300, 250, 150] {
+    layers.push(saved_and_read(slid(layers[layers.size - 1], notch, 1)))
+  }
+
+  expect slid(slid(layers[2], 300, -1), 200, -1) == layers[0]
+  once_undone = slid(layers[4], 150, -1)
+  twice_undone = slid(once_undone, 250, -1)
+  expect once_undone.path() == layers[3].path() and twice_undone.path() == layers[2].path()
+  expect twice_undone.slide?.before.size == 0
+}
+
+test "a slide that was saved without what came before it doesn't leap at stop 0" {
+  set_time_limit(120s)
+  blue = starter_layers[2]
+  notch: Notch = each(100, 300)
+  slide = slid(if notch == 100 { blue } else { slid(blue, 100, 5) }, notch, 1).slide
+    else panic("it's slid")
+  back = slid(Layer { ..blue, slide: Slide { ..slide, before: [] } }, notch, -1)
+  expect back.path() == slide.setting.start and (back.slide is none) == (notch == 100)
 }
 
 test "a layer has no slider where it's lost, or hasn't been followed to" {

@@ -99,14 +99,23 @@ pub fn track_of(layer: Layer) -> Track? { try @tracks.get(layer.path().key()) }
 
 live unfollowed = @design.layers.filter(layer => not is_followed(layer)).map(layer => layer.path())
 
+// A drag can undo a slide on its way, and the layer and its slider would vanish without a track.
+live earlier_paths = @design.layers.filter_map(layer => layer.earlier_path())
+
+live to_follow = if @unfollowed.is_empty() {
+  @earlier_paths.filter(path => not @tracks.has(path.key()))
+} else {
+  @unfollowed
+}
+
 task keep_following {
   loop {
-    await until not @unfollowed.is_empty() and not @has_lost_workers
+    await until not @to_follow.is_empty() and not @has_lost_workers
 
     // A drag passes through many paths. The one that was picked is kept for Reset.
-    keys = @design.layers.flat_map(layer => [layer.path().key(), layer.origin.key()])
-    @tracks.retain((key, _) => keys.has(key))
-    _ = await all_of(copy @unfollowed, path => await follow_path(path))
+    paths = @design.layers.flat_map(layer => [layer.path(), layer.origin]) + @earlier_paths
+    @tracks.retain((key, _) => paths.any(path => path.key() == key))
+    _ = await all_of(copy @to_follow, path => await follow_path(path))
   }
 }
 
