@@ -320,3 +320,36 @@ test "wherever a layer has been slid, a slide away and back leaves it as it was,
     press(tab, 1, "right", times: 2)
   }
 }
+
+fn is_at_right_end(tab: BrowserTab, row: Int) -> Bool {
+  tab.attribute(slider(row), "max") == tab.value(slider(row))
+}
+
+test "a layer that's removed while it waits for its stops follows its slider after Undo, and not its card" {
+  set_time_limit(240s)
+  tab = open_searched()
+  tab.click(card(80))
+
+  // A test's workers are too quick for her to act after a pick, but this layer's turn comes last.
+  tab.reload()
+  wait(150ms)
+  while tab.count(css(".size.busy")) > 1 { wait(1ms) }
+  expect summary(tab, picked) == "9 petals, 2.37 tall" and note(tab, picked) == "Finding sizes…"
+  tab.press_in(slider(picked), "end")
+  tab.click(part(picked, "[aria-label^=Remove]"))
+  wait(6s)
+  is_undone = each(true, false)
+  tab.click(if is_undone { "Undo" } else { card(80) })
+  wait(1s)
+  others = [gold, violet, pink, picked]
+  before = others.map(row => (summary(tab, row), tab.value(slider(row))))
+  if is_undone {
+    expect summary(tab, picked) == "16 petals, 3.31 tall, Reset" and is_at_right_end(tab, picked)
+  } else {
+    expect summary(tab, picked) == "9 petals, 2.37 tall" and tab.value(slider(picked)) == "0"
+  }
+
+  press(tab, blue, "right")
+  expect height(tab, blue) == 1.68
+  expect others.map(row => (summary(tab, row), tab.value(slider(row)))) == before
+}
