@@ -353,3 +353,50 @@ test "a layer that's removed while it waits for its stops follows its slider aft
   expect height(tab, blue) == 1.68
   expect others.map(row => (summary(tab, row), tab.value(slider(row)))) == before
 }
+
+type Leaving = button | clear | other_tab
+type Returning = undo | pick | pick_and_undo
+
+// The bean is the last layer. It's picked in another tab, which needs no search.
+fn leave_and_return(tab: BrowserTab, leaving: Leaving, pause: Duration, returning: Returning) {
+  match leaving {
+    :button => tab.click("Remove Bean")
+    :clear => tab.click("Clear")
+    :other_tab => tab.store(:local, "design", json.encode(design_of([:ring])))
+  }
+
+  wait(pause)
+  if returning != :undo {
+    tab.store(:local, "design", json.encode(design_of([:ring, :bean])))
+  }
+
+  if returning == :pick_and_undo {
+    wait(20ms)
+    tab.type(slider(2), "-3")
+  }
+
+  if returning != :pick { tab.click("Undo") }
+}
+
+test "however a layer leaves and returns, it's drawn at its slider's stop, and no other slider moves it" {
+  set_time_limit(240s)
+  leaving = each(Leaving.button, Leaving.clear, Leaving.other_tab)
+  tab = open_with(design_of([]))
+  for returning in Returning.all {
+    if leaving == :other_tab and returning != :pick { continue }
+
+    // Work on the stops begins at 200 ms. So the bean's are yet to come, on their way, or known.
+    for (moment, pause) in [(100ms, 0ms), (100ms, 1s), (215ms, 1s), (1s, 1s)] {
+      tab.store(:local, "design", json.encode(design_of([:ring, :bean])), is_heard: false)
+      tab.reload()
+      wait(moment)
+      tab.type(slider(2), "5")
+      leave_and_return(tab, leaving, pause, returning)
+      wait(1s)
+      expected = if returning == :pick { ("0", 1.65) } else { ("5", 1.81) }
+      expect (tab.value(slider(2)), height(tab, 2)) == expected
+      press(tab, 1, "right")
+      expect (tab.value(slider(2)), height(tab, 2)) == expected
+    }
+  }
+}
