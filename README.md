@@ -44,6 +44,8 @@ It's written in Stet, whose pages are experimental. It has only been tried in Ch
 10. Sliding a layer away and back to the stop where it began leaves it as it was, at every mass, with
     any earlier slide. That lasts through a reload or a turn of the dial, until she slides it at yet
     other masses.
+11. Once its stops are known, a layer is drawn at the stop that its slider shows, and no other layer's
+    slider moves it. Undo brings a layer back as she left it, and picking its card starts it afresh.
 
 The first four hold for a slid layer as for any other.
 
@@ -75,9 +77,7 @@ points, and those are what's drawn, counted and checked for hits.
   A slide keeps the layer's color and number of threads. Putting a layer back restores those and its
   slide, but not its place in the list.
 
-The last of these is about one edit to the design. Which edits a control makes is only tested, and
-there's a known bug: moving one Size slider can also slide a layer that was removed and brought back
-([REVIEWS.md](REVIEWS.md)).
+The last of these is about one edit to the design. Which edits a control makes is only tested.
 
 **By a check on every call.** Here the proof is that no code can get round the check.
 
@@ -165,7 +165,8 @@ rest on Stet's model of a page, which is experimental.
   the slider goes on through the ring, unless a step lands on one that's discarded.
 - Stops are worked out once the dial rests, a layer at a time. That takes about two seconds for the
   first print, and nearly twenty for eight of the longest paths. A slider can be moved meanwhile, and
-  the layer follows when its stops are known, unless the dial is turned first.
+  the layer follows when its stops are known, unless the dial is turned first. If it's removed
+  meanwhile, Undo brings back the moved slider too, so long as the dial is at those masses.
 - Going back to stop 0 undoes a slide, and the slide before it can then be undone too. Older ones
   aren't remembered, and nor is what came before a slide that an earlier version of the page saved.
   Such a layer stays slid at stop 0, unless that's the path that was picked. Reset always goes there.

@@ -4,7 +4,7 @@ import ./knob
 import ./studio
 import ../rules/design { Layer, Origin, Setting }
 import ../rules/family { Family }
-import ../rules/worlds { Worlds }
+import ../rules/worlds { Notch, Worlds }
 
 // Each family, by the key of its starting path. It's none for a saved launch that doesn't close.
 var families = Map<Text, Family?>()
@@ -29,7 +29,6 @@ pub fn stop_of(layer: Layer) -> Int {
 pub fn slide(origin: Origin, stop: Int) {
   knob.stop_sweep()
   @wishes[origin.key()] = stop
-  grant_wishes()
 }
 
 pub fn reset(origin: Origin) {
@@ -37,14 +36,48 @@ pub fn reset(origin: Origin) {
   studio.set_slide(origin, none)
 }
 
-fn grant_wishes() {
-  for layer in copy studio.design.layers {
-    from = setting_of(layer) else continue
-    family = family_of(layer) else continue
-    wish = @wishes.swap_remove(layer.origin.key()) else continue
-    to = Setting { ..from, stop: wish.clamp(family.first(), family.last()) }
-    if to != from { studio.set_slide(layer.origin, layer.slide_to(to, family)) }
+// A layer that's removed takes its wish along, so that Undo can bring both back.
+pub data Wish { notch: Notch, stop: Int }
+
+pub fn wish_of(layer: Layer) -> Wish? {
+  Wish { notch: studio.notch, stop: try @wishes.get(layer.origin.key()) }
+}
+
+pub fn restore_wish(origin: Origin, wish: Wish?) {
+  _ = @wishes.swap_remove(origin.key())
+  if wish is some(it) and it.notch == studio.notch { @wishes[origin.key()] = it.stop }
+}
+
+// Stop 0 may undo a slide, and the layer would vanish if its earlier path had no track yet.
+fn can_follow(layer: Layer) -> Bool {
+  wish = @wishes.get(layer.origin.key()) else return false
+  family_of(layer) is not none and (wish != 0 or studio.can_undo_slide(layer))
+}
+
+// Nothing else moves a layer to its slider's stop, so it doesn't matter what was the last to arrive.
+task grant_wishes {
+  loop {
+    await until studio.design.layers.any(layer => can_follow(layer))
+    for layer in studio.design.layers.filter(layer => can_follow(layer)) { grant_wish(layer) }
   }
+}
+
+fn grant_wish(layer: Layer) {
+  wish = @wishes.swap_remove(layer.origin.key()) else return
+  from = setting_of(layer) else return
+  family = family_of(layer) else return
+  to = Setting { ..from, stop: wish.clamp(family.first(), family.last()) }
+  if to != from { studio.set_slide(layer.origin, layer.slide_to(to, family)) }
+}
+
+live layer_keys = studio.design.layers.map(layer => layer.origin.key())
+
+// A path that's picked again starts afresh, whichever tab removed it.
+task forget_removed {
+  restart on @layer_keys
+
+  keys = copy @layer_keys
+  @wishes.retain((key, _) => keys.has(key))
 }
 
 // A stop's number means nothing at other masses.
@@ -75,7 +108,6 @@ task work_out_stops {
     keys = studio.design.layers.flat_map(layer => starts_to_keep(layer)).map(it => it.key())
     @families.retain((key, _) => keys.has(key))
     @families[start.key()] = family
-    grant_wishes()
   }
 }
 

@@ -2,6 +2,7 @@
 import storage
 import worker
 import widgets/toasts
+import ./sizer { Wish }
 import ../rules/design { Design, Ink, Layer, Origin, Slide, most_layers }
 import ../rules/lace { Lace, Order, Strand }
 import ../rules/ribbon { ThreadCount }
@@ -57,19 +58,27 @@ pub fn toggle_layer(origin: Origin, look: Look) {
 
 fn put_layer(layer: Layer) -> Bool { @saved.change(it => it.put(layer)) }
 
+// A layer as she left it.
+data Removed { layer: Layer, wish: Wish? }
+
 pub action remove_layers(layers: List<Layer>, notice: Text) {
   overlap if running
 
+  removed = layers.map(layer => Removed { layer, wish: sizer.wish_of(layer) })
   for layer in layers { @saved.change(it => it.remove(layer.origin)) }
-  if await toasts.show_with_button(notice, "Undo") { await put_back(layers) }
+  if await toasts.show_with_button(notice, "Undo") { await put_back(removed) }
 }
 
 // The print may have filled up since. Nothing else holds the layers that don't fit, so they stay on
 // offer until that's dismissed.
-fn put_back(layers: List<Layer>) {
-  var left_out = List<Layer>()
-  for layer in layers {
-    if not put_layer(layer) { left_out.push(layer) }
+fn put_back(removed: List<Removed>) {
+  var left_out = List<Removed>()
+  for it in removed {
+    if put_layer(it.layer) and copy @design.layer(it.layer.origin) is some(layer) {
+      sizer.restore_wish(layer.origin, it.wish)
+    } else {
+      left_out.push(it)
+    }
   }
 
   if left_out.is_empty() { return }
@@ -101,6 +110,10 @@ live unfollowed = @design.layers.filter(layer => not is_followed(layer)).map(lay
 
 // A drag can undo a slide on its way, and the layer and its slider would vanish without a track.
 live earlier_paths = @design.layers.filter_map(layer => layer.earlier_path())
+
+pub fn can_undo_slide(layer: Layer) -> Bool {
+  layer.earlier_path() is not some(path) or @tracks.has(path.key())
+}
 
 live to_follow = if @unfollowed.is_empty() {
   @earlier_paths.filter(path => not @tracks.has(path.key()))

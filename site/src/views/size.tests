@@ -400,3 +400,17 @@ test "however a layer leaves and returns, it's drawn at its slider's stop, and n
     }
   }
 }
+
+test "Undo brings back a stop that a layer was waiting for only at the masses where she chose it" {
+  set_time_limit(120s)
+  tab = open_with(design_of([:bean]))
+  tab.type(slider(1), "5")
+  tab.click("Remove Bean")
+  turn_to(tab, "Twins")
+  is_turned_back = each(false, true)
+  if is_turned_back { turn_to(tab, "Earth & Moon") }
+  tab.click("Undo")
+  wait(1s)
+  expect (tab.value(slider(1)), height(tab, 1))
+    == if is_turned_back { ("5", 1.81) } else { ("0", 0.81) }
+}
