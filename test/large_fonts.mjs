@@ -148,6 +148,34 @@ for (const font of [20, 24]) {
   await tab.close();
 }
 
+// This runs in the page. A layout is tightest beside a width where the style sheets change it.
+function turningWidths() {
+  const rem = parseFloat(getComputedStyle(document.documentElement).fontSize);
+  const queries = [...document.styleSheets].flatMap((sheet) => [...sheet.cssRules]).map((rule) => rule.media?.mediaText);
+  return [...queries.join().matchAll(/([\d.]+)(px|r?em)/g)].map(([, size, unit]) => Math.floor(size * (unit === "px" ? 1 : rem)));
+}
+
+// The same holds with any font, pointer and window, and with the longest words beside World size.
+for (const font of [16, 17, 20, 22, 24]) {
+  for (const isTouch of [false, true]) {
+    const tab = await open(font, isTouch);
+    await tab.run(() => {
+      const slider = document.querySelector(".world-size input");
+      slider.value = 3.75;
+      slider.dispatchEvent(new Event("input", { bubbles: true }));
+    });
+
+    const turns = await tab.run(turningWidths);
+    assert.ok(turns.length > 0);
+    const widths = new Set([390, 430, 480, 600, 820, 1280, 2560, ...turns.flatMap((width) => [width - 1, width, width + 1])]);
+    for (const width of [...widths].filter((it) => it >= 390)) {
+      for (const height of [360, 768, 1400]) await check(tab, `${font} px${isTouch ? " by touch" : ""}`, width, height);
+    }
+
+    await tab.close();
+  }
+}
+
 await send("Browser.close");
 await once(chromium, "exit");
 server.close();
