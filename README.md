@@ -19,7 +19,7 @@ It's written in Stet, whose pages are experimental. It has only been tried in Ch
 
     stet run --watch                  # serves it at http://127.0.0.1:8080 (needs Node 22.15)
     stet prove --thorough
-    stet test --thorough --scripts    # the page tests need Chromium
+    stet test --thorough --scripts    # the page tests and the script need Chromium
     stet release                      # writes the site to site/dist
 
 ## The rules
@@ -46,6 +46,8 @@ It's written in Stet, whose pages are experimental. It has only been tried in Ch
     other masses.
 11. Once its stops are known, a layer is drawn at the stop that its slider shows, and no other layer's
     slider moves it. Undo brings a layer back as she left it, and picking its card starts it afresh.
+12. With a default font of 16 to 24 pixels, in any window from 390 wide, the controls under the print
+    are whole and usable, and cover nothing else.
 
 The first four hold for a slid layer as for any other.
 
@@ -175,6 +177,8 @@ rest on Stet's model of a page, which is experimental.
 - A finger sets a slider when it lifts, or once it has gone 8 pixels, and more across than down. One
   that lands while the page is still gliding only catches it. A finger on the dial turns it, whichever
   way it moves, and never scrolls.
+- With a larger default font, the page needs a wider window for two columns or three. On a phone, the
+  title may then take a row of its own.
 - On a phone, the print shrinks to two thirds as the page is scrolled, and then stays at the top.
 - Two launches for the same masses are one path if their places, speeds and periods are each within a
   millionth. So a card keeps its tick when other speeds find it again.

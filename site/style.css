@@ -29,6 +29,9 @@ main.dark {
   --border: var(--line);
 }
 
+/* The columns and controls grow with the browser's default font. So each width where the layout
+   changes also has a value in ems, which is the room that they need. */
+
 /* On a wide screen, the print stays in the middle, and the columns beside it scroll by themselves. */
 .studio {
   display: grid;
@@ -59,7 +62,7 @@ h2 { margin: 0; font-size: 1.2rem; font-weight: 400; color: var(--cream); }
 
 /* These follow the height of the rows under the print, in tools.css. */
 @media (pointer: coarse) { .stage { --room-for-tools: 9.5rem; } }
-@media (min-width: 1340px) and (pointer: fine) { .stage { --room-for-tools: 5.25rem; } }
+@media (min-width: max(1340px, 83.75em)) and (pointer: fine) { .stage { --room-for-tools: 5.25rem; } }
 
 .controls {
   grid-area: controls;
@@ -90,7 +93,7 @@ button[aria-pressed="true"] { color: var(--cream); box-shadow: inset 0 0 0 1px #
 dialog { width: min(36rem, 100vw - 2rem); }
 
 /* On a middling screen, the print stays put while one column scrolls beside it. */
-@media (max-width: 1100px) {
+@media (max-width: max(1100px, 61em)) {
   .studio {
     grid-template:
       "stage header" auto
@@ -105,7 +108,7 @@ dialog { width: min(36rem, 100vw - 2rem); }
 }
 
 /* On a phone, the print sticks to the top, and everything else scrolls under it. */
-@media (max-width: 700px) {
+@media (max-width: max(700px, 43.75em)) {
   .studio {
     --print-height: min((100vw - 1.5rem) * 1.25, 62svh);
     --stuck-height: calc(var(--print-height) * 0.66);

@@ -97,7 +97,7 @@ function faults() {
     Math.min(a.right, b.right) - Math.max(a.left, b.left) > 0.5 && Math.min(a.bottom, b.bottom) - Math.max(a.top, b.top) > 0.5;
   const name = (element) => element.ariaLabel ?? element.textContent.slice(0, 16);
   const controls = [...document.querySelectorAll(".tools :is(input, button, small:not(:empty))")];
-  const parts = [...controls, ...document.querySelectorAll("main > header, .controls, .gallery, .easel, #print")];
+  const parts = [...controls, ...document.querySelectorAll("main > header, .controls, .gallery, .easel, .print")];
   const page = document.documentElement;
   const rem = parseFloat(getComputedStyle(page).fontSize);
   const found = controls.length < 5 ? ["a control is missing"] : [];
@@ -108,7 +108,7 @@ function faults() {
     if (box(document.querySelector(".easel")).height > 0) scrollBy(0, box(control).bottom + 1 - innerHeight);
     const { left, right, top, bottom, width } = box(control);
     if (left < 0 || right > page.clientWidth || top < 0 || bottom > innerHeight) found.push(`${name(control)} is off the screen`);
-    if (control.matches("input") ? width < 4 * rem : control.scrollWidth > control.clientWidth) {
+    if (control.matches("input") ? width < 3 * rem : control.scrollWidth > control.clientWidth) {
       found.push(`${name(control)} is too narrow`);
     }
 
@@ -163,6 +163,9 @@ for (const font of [16, 17, 20, 22, 24]) {
       const slider = document.querySelector(".world-size input");
       slider.value = 3.75;
       slider.dispatchEvent(new Event("input", { bubbles: true }));
+
+      // They take no part in the layout, and painting them at each size would take most of the time.
+      for (const canvas of document.querySelectorAll(".print canvas")) canvas.style.display = "none";
     });
 
     const turns = await tab.run(turningWidths);

@@ -11,7 +11,7 @@ canvas { position: absolute; inset: 0; width: 100%; height: 100%; }
 
 .easel { display: contents; }
 
-@media (max-width: 700px) {
+@media (max-width: max(700px, 43.75em)) {
   .easel {
     position: sticky;
     top: calc(var(--stuck-height) - var(--print-height));
