@@ -1,6 +1,8 @@
 import json
 import test_tabs { BrowserTab, TestColor, css, wait }
-import ./visits { card, design_of, open_with, path_count, slid_to_left_end }
+import ./visits {
+  card, design_of, open_by_touch, open_searched, open_with, path_count, scroll_to, slid_to_left_end,
+}
 import ../rules/design { Design }
 import ../rules/gallery { Batch, Gallery }
 import ../rules/model { fly_slowly }
@@ -231,4 +233,28 @@ test "a card shows its path beside both worlds, and a tiny one has a close-up to
       colors.any(is_ember) and colors.any(is_pearl) and colors.any(is_path)
     })
   }
+}
+
+// Presses a card, which has to be in the same place at every moment of the next second.
+fn expect_stays_put(tab: BrowserTab, target: Str, is_touch: Bool) {
+  top = tab.bounding_box(target).y
+  if is_touch { tab.tap(target) } else { tab.click(target) }
+  for pause in [0ms, 5ms, 10ms, 20ms, 1s] {
+    wait(pause)
+    expect tab.bounding_box(target).y.is_near(top, 2.0)
+  }
+}
+
+test "a card stays under her finger as she picks it and takes it out" {
+  set_time_limit(240s)
+  (width, height, is_touch, number, top) =
+    each((390, 800, true, 4, 590.0), (820, 1180, true, 4, 800.0), (1024, 768, false, 1, 560.0))
+  tab = if is_touch { open_by_touch(width, height) } else { open_searched(width, height) }
+  scroll_to(tab, card(number), top)
+  expect tab.bounding_box(card(number)).y.is_near(top, 1.0)
+  first_four = tab.texts(css(".layer"))
+  expect_stays_put(tab, card(number), is_touch)
+  expect tab.count(css(".layer")) == 5
+  expect_stays_put(tab, card(number), is_touch)
+  expect tab.texts(css(".layer")) == first_four
 }
