@@ -258,3 +258,27 @@ test "a card stays under her finger as she picks it and takes it out" {
   expect_stays_put(tab, card(number), is_touch)
   expect tab.texts(css(".layer")) == first_four
 }
+
+// The first layer also takes the place of a note, and the page can be at either end of its scroll.
+test "a card stays put in any window, wherever the page is scrolled to, and whatever the print has" {
+  set_time_limit(240s)
+  (width, height) = each((320, 640), (390, 800), (820, 1400), (1100, 700), (1440, 900))
+  tab = open_by_touch(width, height, design: design_of([]))
+  search_between(tab, 35, 45)
+  last = css(".shelf li:last-child button")
+  for design in [design_of([]), design_of([:ring, :bean])] {
+    tab.store(:local, "design", json.encode(design))
+    wait(100ms)
+    for (target, down) in [(card(1), 0.75), (card(1), 0.45), (last, 0.75), (last, 0.0)] {
+      scroll_to(tab, target, down * F64(height))
+      tab.focus(target)
+      for count in [design.layers.size + 1, design.layers.size] {
+        expect_stays_put(tab, target, true)
+        expect tab.count(css(".layer")) == count
+      }
+
+      // Undo would cover the last card.
+      tab.click("Dismiss")
+    }
+  }
+}
