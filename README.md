@@ -48,6 +48,8 @@ It's written in Stet, whose pages are experimental. It has only been tried in Ch
     slider moves it. Undo brings a layer back as she left it, and picking its card starts it afresh.
 12. With a default font of 16 to 24 pixels, in any window from 390 wide, the controls under the print
     are whole and usable, and cover nothing else.
+13. A card that she picks or takes out stays where it is on the screen, within 2 pixels, unless the
+    page can't scroll that far.
 
 The first four hold for a slid layer as for any other.
 

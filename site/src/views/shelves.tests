@@ -282,3 +282,14 @@ test "a card stays put in any window, wherever the page is scrolled to, and what
     }
   }
 }
+
+test "a scroll just after a pick isn't taken back when the layer is woven" {
+  set_time_limit(120s)
+  tab = open_by_touch(390, 800, design: design_of([]))
+  search_between(tab, 35, 45)
+  scroll_to(tab, card(1), 590.0)
+  tab.tap(card(1))
+  expect tab.is_visible("Weaving…")
+  scroll_to(tab, card(1), 400.0)
+  expect path_count(tab) > 0 and tab.bounding_box(card(1)).y.is_near(400.0, 2.0)
+}
