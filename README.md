@@ -132,7 +132,12 @@ rest on Stet's model of a page, which is experimental.
   whole in the print, how far a glow reaches, and that a moon or a glimpse keeps out of them.
 - **That a layer is never removed without an offer of Undo.** It's proved that the code for removing
   one has a single caller, but not that it offers Undo, or that nothing replaces the whole design.
-- That each slider is handed its own layer's stops, and that a slide survives a reload.
+- That each slider is handed its own layer's stops, and that a slide survives a reload, along with
+  the way to undo it.
+- **Rules 9, 11, 12 and 13.** Tests scroll from every slider, remove a waiting layer in each way, and
+  measure a pressed card in each layout. Touch is emulated, and hasn't been tried on a real phone.
+  [A script](test/large_fonts.mjs) sets the browser's font, and measures the controls on each side of
+  every width where the layout changes.
 - The controls, saving, the layout on a phone, and the figures and lists that are shown.
 
 ## Choices where the brief is silent
@@ -201,7 +206,8 @@ vars and tasks, paint/ draws on the canvases, and views/ has the markup. The fli
 workers.
 
 It uses Stet's look, icons, tabs, menus, dialog, toasts and range slider. A slider with one thumb is
-the browser's own. It leaves these parts:
+the browser's own, and [one guard](site/src/views/touch.stet) keeps a scroll from moving any of them.
+It leaves these parts:
 
 - extra/sortable, since the layers add up as light does, and their order doesn't change the lace.
 - extra/zoomable, since the print frames itself, and zooming would only enlarge the canvas's pixels.

@@ -1,5 +1,8 @@
 # Reviews
 
+Fixed since: both bugs of the first review and its first gap, and the first two bugs of the second.
+On the first review's second gap, the owner has decided that paths with no room stay left out.
+
 ## 2027-01-09, at 65efd70
 
 I drove the built page in Chromium by pointer, keyboard and emulated touch. Cards are counted on a
