@@ -54,7 +54,7 @@ fn can_follow(layer: Layer) -> Bool {
   family_of(layer) is not none and (wish != 0 or studio.can_undo_slide(layer))
 }
 
-// Nothing else moves a layer to its slider's stop, so it doesn't matter what was the last to arrive.
+// Nothing else moves a layer to its slider's stop, so it doesn't matter what arrives last.
 task grant_wishes {
   loop {
     await until studio.design.layers.any(layer => can_follow(layer))

@@ -73,6 +73,7 @@ fn hold_back(event: Event) {
   }
 }
 
+// A tap's input was held back, so it's sent again. Stet counts sending any event as Navigation.
 action lift(touch: Touch) {
   overlap if running
 
