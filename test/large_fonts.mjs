@@ -12,12 +12,13 @@ import { setTimeout as sleep } from "node:timers/promises";
 
 const types = { ".html": "text/html", ".css": "text/css", ".js": "text/javascript", ".wasm": "application/wasm" };
 const server = http.createServer((request, response) => {
-  const file = path.join(process.env.SITE, new URL(request.url, process.env.URL).pathname);
+  const file = path.join(process.env.SITE, new URL(request.url, origin).pathname);
   fs.readFile(file, (error, body) => {
     response.writeHead(error ? 404 : 200, { "content-type": types[path.extname(file)] ?? "" }).end(body);
   });
 });
-server.listen(Number(process.env.PORT), "127.0.0.1");
+await once(server.listen(0, "127.0.0.1"), "listening");
+const origin = `http://127.0.0.1:${server.address().port}`;
 
 function findChromium() {
   const names = ["chromium", "chromium-browser", "google-chrome", "chrome-headless-shell"];
@@ -80,7 +81,7 @@ async function open(font, isTouch) {
   await tab.send("Emulation.setTouchEmulationEnabled", { enabled: isTouch });
   await tab.send("Emulation.setEmulatedMedia", { features: [{ name: "prefers-reduced-motion", value: "reduce" }] });
   await tab.send("Page.addScriptToEvaluateOnNewDocument", { source: `localStorage.speeds = '{"slowest":250,"fastest":250}'` });
-  await tab.send("Page.navigate", { url: `${process.env.URL}/index.html` });
+  await tab.send("Page.navigate", { url: `${origin}/index.html` });
   while (!(await tab.run(() => document.querySelector(".layer .count") !== null))) await sleep(20);
   assert.deepEqual(
     await tab.run(() => [getComputedStyle(document.documentElement).fontSize, matchMedia("(pointer: fine)").matches]),
