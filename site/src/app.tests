@@ -1,5 +1,7 @@
-import test_tabs { BrowserTab, css, open_blank_tab, open_tab, role, wait }
-import ./views/visits { design_of, open_with, path_count }
+import test_tabs { BrowserTab, css, open_tab, role, wait }
+import ./testing/controls { path_count }
+import ./testing/designs { design_of }
+import ./testing/visit { open_page, phone }
 
 with test_tabs
 
@@ -13,16 +15,16 @@ test "a first visit opens on a finished print" {
 
 test "saved text that makes no sense gives way to the starter" {
   set_time_limit(120s)
-  tab = open_blank_tab()
-  tab.store(:local, "design", `{"title":"Mine","notch":999,"layers":[]}`)
-  tab.store(:local, "speeds", `{"slowest":200,"fastest":100}`)
-  tab.visit("/")
+  tab = open_page(design_of([]))
+  tab.store(:local, "design", `{"title":"Mine","notch":999,"layers":[]}`, is_heard: false)
+  tab.store(:local, "speeds", `{"slowest":200,"fastest":100}`, is_heard: false)
+  tab.reload()
   wait(100ms)
   expect path_count(tab) == 42 and tab.is_visible("0.00 to 2.00")
 }
 
 test "the page states its tolerance" {
-  tab = open_with(design_of([]))
+  tab = open_page(design_of([]))
   tab.click("How it works")
   expect tab.has_text(
     role(:dialog),
@@ -35,7 +37,7 @@ test "the page states its tolerance" {
 
 test "it fits a phone, a tablet and a small laptop" {
   set_time_limit(120s)
-  tab = open_with(design_of([:bean, :horseshoe]))
+  tab = open_page(design_of([:bean, :horseshoe]))
   for (width, height) in [(340, 700), (820, 1100), (1120, 650)] {
     tab.resize(width, height)
     expect not tab.overflows_horizontally(css("html"))
@@ -57,12 +59,7 @@ fn expect_print_beside(tab: BrowserTab, control: Str) {
 
 test "on a phone, the whole print stays in view while she uses the dial, a layer or a card" {
   set_time_limit(240s)
-  tab = open_blank_tab()
-  tab.add_touch_screen()
-  tab.set_reduced_motion(true)
-  tab.resize(390, 800)
-  tab.visit("/")
-  wait(2s)
+  tab = open_page(until: :searched, size: phone, has_touch: true)
 
   // The keyboard then goes back up the page, where a control could come to rest under the print.
   last_slider = css(".layer:last-child .size input")
@@ -78,5 +75,5 @@ test "on a phone, the whole print stays in view while she uses the dial, a layer
 
 test "random use never panics" {
   set_time_limit(120s)
-  open_with(design_of([:bean, :eight])).run_random_steps(30)
+  open_page(design_of([:bean, :eight])).run_random_steps(30)
 }

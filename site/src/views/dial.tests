@@ -1,5 +1,6 @@
 import test_tabs { BrowserTab, css, open_tab, wait }
-import ./visits { design_of, open_with }
+import ../testing/designs { design_of }
+import ../testing/visit { open_page }
 
 with test_tabs
 
@@ -84,7 +85,7 @@ test "the dial turns by itself, comes back from the end, and stops when it's tou
 // A browser has no lock on its storage, so any save of the design can erase another window's.
 test "a dial that's turning never saves over the title and the layers" {
   set_time_limit(120s)
-  tab = open_with(design_of([:ring]))
+  tab = open_page(design_of([:ring]))
   other = open_tab("/")
   other.type("Title of the print", "For Ada")
   saved = tab.stored(:local, "design")

@@ -1,8 +1,6 @@
 // These read the pixels of the downloaded print, which has 2.4 for each unit of its layout.
-import json
 import test_tabs { BoundingBox, BrowserTab, TestColor, css, wait }
 import ./picture { Picture }
-import ./visits { design_of, download_file, enlarged, open_with, slid_to_left_end }
 import ../rules/design { Design }
 import ../rules/model { fly_slowly }
 import ../rules/orbit { Orbit, close }
@@ -10,13 +8,16 @@ import ../rules/ribbon { weave }
 import ../rules/samples { Sample }
 import ../rules/track { follow }
 import ../rules/worlds { Worlds }
+import ../testing/controls { download_file }
+import ../testing/designs { design_of, enlarged, slid_to_left_end }
+import ../testing/visit { open_page, store_design }
 
 with test_tabs
 
 fn download(tab: BrowserTab) -> Picture { Picture.from_png(download_file(tab).body) }
 
 fn print_of(tab: BrowserTab, design: Design) -> Picture {
-  tab.store(:local, "design", json.encode(design))
+  store_design(tab, design)
   wait(100ms)
   download(tab)
 }
@@ -50,7 +51,7 @@ test "every thread is in the download, at the dial's masses, with darkness betwe
   notch = each(100, 200)
   var design = design_of([:ring], notch: notch)
   design.restyle(design.layers[0].origin, :gold, 5)
-  picture = download(open_with(design))
+  picture = download(open_page(design))
 
   // The picture spans from the outermost thread's launch to 1.1, over 860 units.
   threads = threads_of(:ring, notch, 5)
@@ -72,8 +73,8 @@ test "every thread is in the download, at the dial's masses, with darkness betwe
 
 test "each layer is in the download, in its own color, even one that was picked a moment ago" {
   set_time_limit(120s)
-  tab = open_with(design_of([:ring]))
-  tab.store(:local, "design", json.encode(design_of([:ring, :four_petals])))
+  tab = open_page(design_of([:ring]))
+  store_design(tab, design_of([:ring, :four_petals]))
   picture = download(tab)
 
   // Both set out from -0.575, so the picture spans from there to 1.1.
@@ -117,7 +118,7 @@ fn dash_at(picture: Picture, x: Int, y: Int) -> Text {
 test "each line of the legend reads as its layer's does alone, and like no other" {
   set_time_limit(120s)
   samples: List<Sample> = [:four_petals, :seven_petals, :wreath, :eight, :horseshoe]
-  tab = open_with(design_of([]))
+  tab = open_page(design_of([]))
   alone = samples.map(sample => print_of(tab, design_of([sample])))
   for places in [
     [(828, 2737), (828, 2797)][..],
@@ -139,8 +140,7 @@ test "the download has a slid layer's new path, and its new name" {
   set_time_limit(120s)
   var design = design_of([:bean])
   design.restyle(design.layers[0].origin, :sky, 1)
-  tab = open_with(design)
-  wait(1s)
+  tab = open_page(design, until: :sized)
   as_picked = download(tab)
   tab.press_in("Size of Bean", "home")
   picture = download(tab)
@@ -165,7 +165,7 @@ fn masses_of(picture: Picture) -> List<Int> { patch(picture, 100, 2520, 2200, 60
 
 test "the caption follows the dial and the title, each apart from the other" {
   set_time_limit(120s)
-  tab = open_with(design_of([:ring]))
+  tab = open_page(design_of([:ring]))
   var prints: List<Picture> = [download(tab)]
   for key in ["right", "end"] {
     tab.press_in("Mass dial", key)
@@ -188,7 +188,7 @@ fn on_screen(tab: BrowserTab, box: BoundingBox, x: Int, y: Int) -> TestColor {
 
 test "the print on the screen is the one that's downloaded" {
   set_time_limit(120s)
-  tab = open_with(design_of([:ring, :four_petals]))
+  tab = open_page(design_of([:ring, :four_petals]))
 
   // On a screen this sharp, the two have the same pixels.
   box = tab.bounding_box(css("#print"))
@@ -222,7 +222,7 @@ test "the print on the screen is the one that's downloaded" {
 
 test "a layer that would hit an enlarged world is in neither the download's lace nor its legend" {
   set_time_limit(120s)
-  tab = open_with(enlarged(design_of([:ring, :four_petals]), 16))
+  tab = open_page(enlarged(design_of([:ring, :four_petals]), 16))
   with_flower = download_file(tab).body
   tab.click("Remove 4 petals")
   expect download_file(tab).body == with_flower

@@ -1,22 +1,23 @@
-import json
-import test_tabs { BrowserTab, css, role, wait }
-import ./visits { design_of, open_with, path_count, slid_to_left_end }
-import ../rules/design { Design, Layer, Origin, most_layers }
+import test_tabs { BrowserTab, css, open_tab, wait }
+import ../rules/design { Design, Origin, most_layers }
 import ../rules/samples { Sample }
+import ../testing/controls { path_count }
+import ../testing/designs { design_of, slid_to_left_end }
+import ../testing/visit { open_page, saved_design, store_design }
 
 with test_tabs
 
 fn names(tab: BrowserTab) -> List<Text> { tab.texts(css(".layer b")) }
 
 test "each layer is labeled with its turns round each world" {
-  tab = open_with(design_of([:seven_petals, :eight, :horseshoe]))
+  tab = open_page(design_of([:seven_petals, :eight, :horseshoe]))
   expect names(tab) == ["7 petals", "Knot", "Horseshoe"]
   expect tab.texts(css(".layer .title small"))
     == ["Ember 5↺ · Pearl 0", "Ember 1↺ · Pearl 1↻", "Ember 0 · Pearl 0"]
 }
 
 test "the figures give the launch, the lap and both gaps" {
-  tab = open_with(design_of([:four_petals]))
+  tab = open_page(design_of([:four_petals]))
   tab.click("Figures for 4 petals")
   orbit = Sample.four_petals.orbit()
   gaps = [orbit.flight.finish.x + 0.575, orbit.flight.finish.vy - Sample.four_petals.speed]
@@ -29,19 +30,18 @@ test "the figures give the launch, the lap and both gaps" {
 
 test "threads and colors change one layer, and last through a reload" {
   set_time_limit(120s)
-  tab = open_with(design_of([:bean, :ring]))
+  tab = open_page(design_of([:bean, :ring]))
   tab.type("Threads of Ring", "5")
   tab.click("Color of Ring")
   tab.click("Mint")
   tab.reload()
   wait(100ms)
   expect tab.texts(css(".layer .count")) == ["1 thread", "5 threads"] and path_count(tab) == 6
-  saved = json.decode<Design>(tab.stored(:local, "design") else "")
-  expect saved.layers.map(layer => layer.ink.title) == ["Gold", "Mint"]
+  expect saved_design(tab).layers.map(layer => layer.ink.title) == ["Gold", "Mint"]
 }
 
 test "a layer that's lost at these masses says so, and leads back to where it closes" {
-  tab = open_with(design_of([:eight, :ring]))
+  tab = open_page(design_of([:eight, :ring]))
   tab.click("Twins")
   wait(100ms)
   expect path_count(tab) == 1 and tab.has_text(css(".resting"), "Lost at these masses.")
@@ -51,7 +51,7 @@ test "a layer that's lost at these masses says so, and leads back to where it cl
 }
 
 test "removing and clearing can be undone" {
-  tab = open_with(design_of([:bean, :ring]))
+  tab = open_page(design_of([:bean, :ring]))
   tab.click("Remove Bean")
   expect names(tab) == ["Ring"]
   tab.click("Undo")
@@ -77,34 +77,30 @@ fn design_with(first_notch: Int, count: Int) -> Design {
   design
 }
 
-fn saved_layers(tab: BrowserTab) -> List<Layer> {
-  json.decode<Design>(tab.stored(:local, "design") else "").layers
-}
-
 test "Undo stays on offer until every layer is back, however full the print has become" {
   set_time_limit(120s)
-  tab = open_with(design_of([]))
+  tab = open_page(design_of([]))
   for cleared_count in [1, 3, 8] {
     for newcomer_count in [0, 5, 6, 8] {
       cleared = design_with(0, cleared_count)
-      tab.store(:local, "design", json.encode(cleared))
+      store_design(tab, cleared)
       tab.click("Clear")
 
       // Another tab fills the print, and then makes room, a layer at a time.
-      tab.store(:local, "design", json.encode(design_with(20, newcomer_count)))
+      store_design(tab, design_with(20, newcomer_count))
       tab.click("Undo")
       for _ in most_layers..cleared_count + newcomer_count {
-        var design = json.decode<Design>(tab.stored(:local, "design") else "")
+        var design = saved_design(tab)
         expect design.layers.size == most_layers and design.layers[0].origin.notch >= 20
         design.remove(copy design.layers[0].origin)
-        tab.store(:local, "design", json.encode(design))
+        store_design(tab, design)
         wait(1m)
         tab.click("Undo")
       }
 
       wait(1s)
-      expect saved_layers(tab).ends_with(cleared.layers) and not tab.is_visible("Undo")
-      expect saved_layers(tab).size == min(cleared_count + newcomer_count, most_layers)
+      expect saved_design(tab).layers.ends_with(cleared.layers) and not tab.is_visible("Undo")
+      expect saved_design(tab).layers.size == min(cleared_count + newcomer_count, most_layers)
     }
   }
 }
@@ -114,14 +110,14 @@ test "a saved launch that doesn't close is never drawn" {
   _ = design.add(
     design.new_layer(Origin { notch: 99, seed: Sample.bean.seed() }, Sample.bean.look())
   )
-  tab = open_with(design)
+  tab = open_page(design)
   expect path_count(tab) == 1 and tab.is_visible("This saved path doesn't close.")
 }
 
 test "two tabs that change the print keep each other's work" {
   set_time_limit(120s)
-  tab = open_with(design_of([:bean, :ring, :wreath]))
-  other = test_tabs.open_tab("/")
+  tab = open_page(design_of([:bean, :ring, :wreath]))
+  other = open_tab("/")
   wait(100ms)
   tab.click("Remove Bean")
   other.click("Remove Ring")
@@ -133,11 +129,11 @@ test "two tabs that change the print keep each other's work" {
 
 test "a slid layer follows the dial from its new path, and Reset works where that's lost" {
   set_time_limit(120s)
-  tab = open_with(design_of([:four_petals]))
+  tab = open_page(design_of([:four_petals]))
   whole_dial = "M 34.0 146.0 A 116 116 0 0 1 266.0 146.0"
   expect tab.attribute(css(".span"), "d") == whole_dial and not tab.is_visible("Reset 4 petals")
 
-  tab.store(:local, "design", json.encode(slid_to_left_end(design_of([:four_petals]), 0)))
+  store_design(tab, slid_to_left_end(design_of([:four_petals]), 0))
   wait(100ms)
   expect tab.attribute(css(".span"), "d") == "M 34.0 146.0 A 116 116 0 0 1 166.9 31.2"
   tab.click("Twins")
@@ -147,5 +143,5 @@ test "a slid layer follows the dial from its new path, and Reset works where tha
   tab.click("Reset 4 petals")
   wait(100ms)
   expect path_count(tab) == 1 and tab.attribute(css(".span"), "d") == whole_dial
-  expect saved_layers(tab) == design_of([:four_petals]).layers
+  expect saved_design(tab).layers == design_of([:four_petals]).layers
 }

@@ -2,12 +2,13 @@
 // layout.
 import test_tabs { BrowserTab, TestColor, css, wait }
 import ./disks { Disks }
-import ./visits { design_of, enlarged, open_with, path_count, slid_to_left_end }
 import ../rules/family { Family }
 import ../rules/model { fly_slowly }
 import ../rules/motion { State }
 import ../rules/samples { Sample }
-import ../rules/worlds { Worlds }
+import ../testing/controls { path_count }
+import ../testing/designs { design_of, enlarged, slid_to_left_end }
+import ../testing/visit { open_page }
 
 with test_tabs
 
@@ -31,7 +32,7 @@ fn is_dark(color: TestColor) -> Bool { color.r + color.g + color.b < 130 }
 
 test "the thread is drawn where the moon flies, in its layer's color" {
   set_time_limit(120s)
-  tab = open_with(design_of([:ring]))
+  tab = open_page(design_of([:ring]))
   for time in [0.2, 0.7, 1.3] {
     (x, y) = ring_at(time)
     expect is_gold(color_near(tab, "#print", x, y))
@@ -47,7 +48,7 @@ test "the thread is drawn where the moon flies, in its layer's color" {
 }
 
 test "each world is drawn at its place, as large as the disk that paths must miss" {
-  tab = open_with(design_of([:ring]))
+  tab = open_page(design_of([:ring]))
 
   // Ember's radius is 0.0697, and Pearl's is 0.0161.
   expect color_near(tab, "#print", 0.0, -0.064).r > 240
@@ -65,7 +66,7 @@ test "enlarged worlds are whole, beside the lace or with none left" {
     slid_to_left_end(design_of([:bean], notch: notch), 0),
     design_of([:bean], notch: notch),
   ] {
-    tab = open_with(enlarged(design, 16))
+    tab = open_page(enlarged(design, 16))
     disks = Disks.on_screen(tab)
     disks.expect_radii(ember, pearl)
     expect disks.ember.left > 0.07 and disks.pearl.right < 0.93
@@ -75,7 +76,7 @@ test "enlarged worlds are whole, beside the lace or with none left" {
 
 test "a large world's glow ends before the lace that's near it" {
   set_time_limit(120s)
-  tab = open_with(enlarged(design_of([:ring]), 16))
+  tab = open_page(enlarged(design_of([:ring]), 16))
 
   // Ember's rim is at 0.279, and the ring at 0.575. Pearl has grown by 0.048, and so has the frame.
   pixel = tab.bounding_box(css("#print")).width / 1000.0
@@ -89,7 +90,7 @@ test "a large world's glow ends before the lace that's near it" {
 test "a layer that would hit an enlarged world has no thread and no moon, and isn't glimpsed" {
   set_time_limit(120s)
   (size, has_room) = each((12, true), (13, false))
-  tab = open_with(enlarged(design_of([:ring]), size))
+  tab = open_page(enlarged(design_of([:ring]), size))
   tab.type("Slowest launch", "35")
   tab.type("Fastest launch", "45")
   wait(500ms)
@@ -109,7 +110,7 @@ test "a layer that would hit an enlarged world has no thread and no moon, and is
 
 test "a moon runs the way that its label says, and only while moons are on" {
   set_time_limit(120s)
-  tab = open_with(design_of([:ring]))
+  tab = open_page(design_of([:ring]))
   expect tab.texts(css(".layer .title small")) == ["Ember 1↻ · Pearl 0"]
   expect color_near(tab, "#overlay", -0.575, 0.0).a == 0
   tab.click("Moons")
@@ -127,7 +128,7 @@ test "a moon runs the way that its label says, and only while moons are on" {
 
 test "a moon keeps its place in its lap when the dial turns" {
   set_time_limit(120s)
-  tab = open_with(design_of([:ring]))
+  tab = open_page(design_of([:ring]))
   tab.set_frame_rate(10)
   tab.click("Moons")
   wait(20s)
@@ -143,8 +144,7 @@ test "a moon keeps its place in its lap when the dial turns" {
 
 test "a moon moves to its layer's slid path" {
   set_time_limit(120s)
-  tab = open_with(design_of([:ring]))
-  wait(1s)
+  tab = open_page(design_of([:ring]), until: :sized)
   tab.type("Size of Ring", "-10")
   wait(100ms)
   tab.click("Moons")
@@ -159,7 +159,7 @@ test "a moon moves to its layer's slid path" {
 
 test "a card's path is glimpsed on the print while the pointer is on it" {
   set_time_limit(120s)
-  tab = open_with(design_of([:ring]))
+  tab = open_page(design_of([:ring]))
   tab.type("Slowest launch", "35")
   tab.type("Fastest launch", "45")
   wait(500ms)
@@ -176,7 +176,7 @@ test "a card's path is glimpsed on the print while the pointer is on it" {
 
 test "a card for the masses that the dial has left isn't glimpsed on the print" {
   set_time_limit(120s)
-  tab = open_with(design_of([:ring]))
+  tab = open_page(design_of([:ring]))
   tab.type("Slowest launch", "35")
   tab.type("Fastest launch", "45")
   wait(500ms)
@@ -193,7 +193,7 @@ test "a card for the masses that the dial has left isn't glimpsed on the print" 
 
 test "a card's path is glimpsed while the keyboard is on it" {
   set_time_limit(120s)
-  tab = open_with(design_of([:ring]))
+  tab = open_page(design_of([:ring]))
   tab.type("Slowest launch", "35")
   tab.type("Fastest launch", "45")
   wait(500ms)
@@ -213,7 +213,7 @@ fn overlay_marks(tab: BrowserTab) -> List<Bool> {
 
 test "the keyboard is shown what the pointer is, for cards that are picked and cards that aren't" {
   set_time_limit(120s)
-  tab = open_with(design_of([:ring, :four_petals]))
+  tab = open_page(design_of([:ring, :four_petals]))
   tab.type("Slowest launch", "35")
   tab.type("Fastest launch", "45")
   wait(500ms)

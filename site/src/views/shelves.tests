@@ -1,13 +1,11 @@
-import json
 import test_tabs { BrowserTab, TestColor, css, wait }
-import ./visits {
-  card, design_of, open_by_touch, open_searched, open_with, path_count, scroll_to, slid_to_left_end,
-}
-import ../rules/design { Design }
 import ../rules/gallery { Batch, Gallery }
 import ../rules/model { fly_slowly }
 import ../rules/samples { Sample }
 import ../rules/search { Speeds }
+import ../testing/controls { card, path_count, scroll_to }
+import ../testing/designs { design_of, slid_to_left_end }
+import ../testing/visit { open_page, phone, saved_design, store_design }
 
 with test_tabs
 
@@ -19,7 +17,7 @@ fn search_between(tab: BrowserTab, slowest: Int, fastest: Int) {
 
 test "the counts, the shelves and the labels are those of the search that was asked for" {
   set_time_limit(120s)
-  tab = open_with(design_of([]))
+  tab = open_page(design_of([]))
   tab.click("Pluto & Charon")
   search_between(tab, 100, 150)
   expect tab.texts(css("output")).has("1.00 to 1.50")
@@ -41,7 +39,7 @@ test "the counts, the shelves and the labels are those of the search that was as
 
 test "a card puts its path in the print, and takes it out again" {
   set_time_limit(120s)
-  tab = open_with(design_of([]))
+  tab = open_page(design_of([]))
   search_between(tab, 35, 45)
   tab.click("4 petals: 3 turns counterclockwise round Ember, 0 turns round Pearl")
   wait(100ms)
@@ -53,7 +51,7 @@ test "a card puts its path in the print, and takes it out again" {
 
 test "a ninth layer is refused, with a reason" {
   set_time_limit(120s)
-  tab = open_with(design_of([
+  tab = open_page(design_of([
     :bean, :ring, :eight, :wreath, :four_petals, :seven_petals, :horseshoe,
   ]))
   search_between(tab, 130, 140)
@@ -66,7 +64,7 @@ test "a ninth layer is refused, with a reason" {
 
 test "a card that's picked just after the dial has turned is carried to the new masses" {
   set_time_limit(120s)
-  tab = open_with(design_of([]))
+  tab = open_page(design_of([]))
   search_between(tab, 35, 45)
   tab.click("Twins")
   tab.click("4 petals: 3 turns counterclockwise round Ember, 0 turns round Pearl")
@@ -77,8 +75,7 @@ test "a card that's picked just after the dial has turned is carried to the new 
 
 test "searching further adds a round, and new masses start the count again" {
   set_time_limit(120s)
-  tab = open_with(design_of([]))
-  wait(1s)
+  tab = open_page(design_of([]), until: :sized)
   expect tab.is_visible("None were found. Try a wider range of speeds, or other masses.")
   tab.click("Search further")
   expect tab.is_disabled("Search further")
@@ -95,7 +92,7 @@ test "searching further adds a round, and new masses start the count again" {
 
 test "a card's picture is of its own path" {
   set_time_limit(120s)
-  tab = open_with(design_of([]))
+  tab = open_page(design_of([]))
   search_between(tab, 35, 45)
   picture = css("[aria-label^='4 petals: 3 turns counterclockwise round Ember, 0'] canvas")
   side = tab.bounding_box(picture).width
@@ -114,7 +111,7 @@ test "a card's picture is of its own path" {
 test "a path in the print keeps its tick when other speeds find it again" {
   set_time_limit(120s)
   flower = "4 petals: 3 turns counterclockwise round Ember, 0 turns round Pearl"
-  tab = open_with(design_of([]))
+  tab = open_page(design_of([]))
   search_between(tab, 35, 45)
   tab.click(flower)
   search_between(tab, 35, 40)
@@ -126,7 +123,7 @@ test "a path in the print keeps its tick when other speeds find it again" {
 test "a layer that its card takes out can be put back as it was" {
   set_time_limit(120s)
   flower = "4 petals: 3 turns counterclockwise round Ember, 0 turns round Pearl"
-  tab = open_with(design_of([:four_petals]))
+  tab = open_page(design_of([:four_petals]))
   tab.type("Threads of 4 petals", "2")
   tab.click("Color of 4 petals")
   tab.click("Mint")
@@ -140,12 +137,12 @@ test "a layer that its card takes out can be put back as it was" {
   tab.click("Undo")
   wait(100ms)
   expect tab.texts(css(".layer .count")) == ["2 threads"]
-  expect json.decode<Design>(tab.stored(:local, "design") else "").layers[0].ink == :mint
+  expect saved_design(tab).layers[0].ink == :mint
 }
 
 test "an Undo that finds the print full can be tried again once there's room" {
   set_time_limit(120s)
-  tab = open_with(design_of([
+  tab = open_page(design_of([
     :bean, :ring, :eight, :wreath, :four_petals, :seven_petals, :horseshoe,
   ]))
   search_between(tab, 130, 140)
@@ -169,7 +166,7 @@ fn open_shelf(tab: BrowserTab, title: Str) { tab.click(css("[role=tab]", showing
 test "a slid layer's card stays ticked and removes it, and Undo brings it back as slid" {
   set_time_limit(120s)
   design = slid_to_left_end(design_of([:bean]), 0)
-  tab = open_with(design)
+  tab = open_page(design)
   search_between(tab, 105, 115)
   open_shelf(tab, "Beans")
   ticked = css(".shelf [aria-pressed=true]")
@@ -179,7 +176,7 @@ test "a slid layer's card stays ticked and removes it, and Undo brings it back a
   tab.click("Undo")
   wait(100ms)
   expect tab.texts(css(".layer b")) == ["Ring"] and tab.count(ticked) == 1
-  expect json.decode<Design>(tab.stored(:local, "design") else "") == design
+  expect saved_design(tab) == design
 }
 
 // The 240 pixels of a row of a card's picture, which is `y` of its 120 units down.
@@ -207,7 +204,7 @@ fn middle_of(colors: [TestColor], is_world: fn(TestColor) -> Bool) -> F64 {
 
 test "a card shows its path beside both worlds, and a tiny one has a close-up too" {
   set_time_limit(240s)
-  tab = open_with(design_of([]))
+  tab = open_page(design_of([]))
   search_between(tab, 0, 200)
   open_shelf(tab, "Beans")
   expect tab.texts(css(".shelf .height")).starts_with(["1.59 tall", "2.74 tall", "0.27 tall"])
@@ -249,7 +246,7 @@ test "a card stays under her finger as she picks it and takes it out" {
   set_time_limit(240s)
   (width, height, is_touch, number, top) =
     each((390, 800, true, 4, 590.0), (820, 1180, true, 4, 800.0), (1024, 768, false, 1, 560.0))
-  tab = if is_touch { open_by_touch(width, height) } else { open_searched(width, height) }
+  tab = open_page(until: :searched, size: (width, height), has_touch: is_touch)
   scroll_to(tab, card(number), top)
   expect tab.bounding_box(card(number)).y.is_near(top, 1.0)
   first_four = tab.texts(css(".layer"))
@@ -263,11 +260,11 @@ test "a card stays under her finger as she picks it and takes it out" {
 test "a card stays put in any window, wherever the page is scrolled to, and whatever the print has" {
   set_time_limit(240s)
   (width, height) = each((320, 640), (390, 800), (820, 1400), (1100, 700), (1440, 900))
-  tab = open_by_touch(width, height, design: design_of([]))
+  tab = open_page(design_of([]), until: :sized, size: (width, height), has_touch: true)
   search_between(tab, 35, 45)
   last = css(".shelf li:last-child button")
   for design in [design_of([]), design_of([:ring, :bean])] {
-    tab.store(:local, "design", json.encode(design))
+    store_design(tab, design)
     wait(100ms)
     for (target, down) in [(card(1), 0.75), (card(1), 0.45), (last, 0.75), (last, 0.0)] {
       scroll_to(tab, target, down * F64(height))
@@ -285,7 +282,7 @@ test "a card stays put in any window, wherever the page is scrolled to, and what
 
 test "a scroll just after a pick isn't taken back when the layer is woven" {
   set_time_limit(120s)
-  tab = open_by_touch(390, 800, design: design_of([]))
+  tab = open_page(design_of([]), until: :sized, size: phone, has_touch: true)
   search_between(tab, 35, 45)
   scroll_to(tab, card(1), 590.0)
   tab.tap(card(1))

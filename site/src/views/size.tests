@@ -1,7 +1,8 @@
-import json
 import test_tabs { BrowserTab, css, open_tab, wait }
-import ./visits { card, design_of, download_file, enlarged, open_searched, open_with, path_count }
 import ../rules/design { Design }
+import ../testing/controls { card, download_file, path_count }
+import ../testing/designs { design_of, enlarged }
+import ../testing/visit { open_page, saved_design, store_design }
 
 with test_tabs
 
@@ -25,14 +26,6 @@ fn height(tab: BrowserTab, row: Int) -> F64 {
   text(tab, row, ".height span").cut(' ').0.to_float() else panic("it has no height")
 }
 
-fn saved(tab: BrowserTab) -> Design { json.decode<Design>(tab.stored(:local, "design") else "") }
-
-fn open_worked_out(design: Design) -> BrowserTab {
-  tab = open_with(design)
-  wait(1s)
-  tab
-}
-
 fn press(tab: BrowserTab, row: Int, key: Str, times: Int = 1) {
   for _ in 0..times { tab.press_in(slider(row), key) }
   wait(100ms)
@@ -52,7 +45,7 @@ fn figures(tab: BrowserTab, row: Int) -> List<Text> {
 
 test "each end of a slider says why it's there, and the other layers stay as they were" {
   set_time_limit(240s)
-  tab = open_worked_out(Design.starter())
+  tab = open_page(Design.starter(), until: :sized)
   others = [gold, violet, pink].map(row => figures(tab, row))
   expect height(tab, blue) == 1.65 and note(tab, blue) == ""
   press(tab, blue, "end")
@@ -61,7 +54,7 @@ test "each end of a slider says why it's there, and the other layers stay as the
   expect height(tab, blue) < 0.15 and note(tab, blue) == "It would hit Pearl"
   expect text(tab, blue, "b") == "Ring" and text(tab, blue, ".title small") == "Ember 0 · Pearl 1↻"
   expect tab.attribute("Size of Ring", "aria-valuetext") == "0.05 tall. It would hit Pearl"
-  expect (saved(tab).layers[2].ink, saved(tab).layers[2].threads) == (:sky, 13)
+  expect (saved_design(tab).layers[2].ink, saved_design(tab).layers[2].threads) == (:sky, 13)
   expect [gold, violet, pink].map(row => figures(tab, row)) == others
 
   expect height(tab, pink) == 1.59
@@ -76,7 +69,7 @@ test "each end of a slider says why it's there, and the other layers stay as the
 
 test "a stop gives the same path after a reload and a turn of the dial" {
   set_time_limit(240s)
-  tab = open_worked_out(Design.starter())
+  tab = open_page(Design.starter(), until: :sized)
   at_first = figures(tab, blue)
   press(tab, blue, "right", times: 5)
   slid = figures(tab, blue)
@@ -87,12 +80,12 @@ test "a stop gives the same path after a reload and a turn of the dial" {
   expect figures(tab, blue) == slid and tab.value(slider(blue)) == "5"
   press(tab, blue, "left", times: 5)
   expect figures(tab, blue) == at_first and at_first[0] == "1.091"
-  expect text(tab, blue, ".count") == "13 threads" and saved(tab) == Design.starter()
+  expect text(tab, blue, ".count") == "13 threads" and saved_design(tab) == Design.starter()
 }
 
 test "a slid layer that's lost has no slider, but keeps its new name and its Reset" {
   set_time_limit(240s)
-  tab = open_worked_out(Design.starter())
+  tab = open_page(Design.starter(), until: :sized)
   expect height(tab, gold) == 1.14
   press(tab, gold, "home")
   press(tab, violet, "end")
@@ -107,7 +100,7 @@ test "a slid layer that's lost has no slider, but keeps its new name and its Res
 
 test "a layer that's slid at other masses is as she left it when she comes back" {
   set_time_limit(240s)
-  tab = open_worked_out(Design.starter())
+  tab = open_page(Design.starter(), until: :sized)
   turn_to(tab, "Twins")
   expect tab.name_of(css("#print")).ends_with("equal twins")
   expect text(tab, blue, "b") == "Ring" and height(tab, blue) == 0.81
@@ -129,7 +122,7 @@ test "a layer that's slid at other masses is as she left it when she comes back"
 
 test "the print follows a drag, by a pointer or by a finger" {
   set_time_limit(120s)
-  tab = open_worked_out(design_of([:bean]))
+  tab = open_page(design_of([:bean]), until: :sized)
   box = tab.bounding_box(slider(1))
   (start, y) = (0.43 * box.width, box.height / 2.0)
   is_finger = each(false, true)
@@ -154,7 +147,7 @@ test "the print follows a drag, by a pointer or by a finger" {
 
 test "a slider that's moved while its stops are worked out takes effect when they are" {
   set_time_limit(120s)
-  tab = open_with(design_of([:bean]))
+  tab = open_page(design_of([:bean]))
   expect note(tab, 1) == "Finding sizes…"
   tab.press_in(slider(1), "end")
   expect height(tab, 1) == 1.65
@@ -168,12 +161,12 @@ test "a slider that's moved while its stops are worked out takes effect when the
   tab.press_in(slider(1), "end")
   turn_to(tab, "Pluto & Charon")
   turn_to(tab, "Twins")
-  expect saved(tab) == design_of([:bean]) and height(tab, 1) == 0.81
+  expect saved_design(tab) == design_of([:bean]) and height(tab, 1) == 0.81
 }
 
 test "moving a slider stops the dial from turning by itself, and slides from there" {
   set_time_limit(120s)
-  tab = open_worked_out(design_of([:bean]))
+  tab = open_page(design_of([:bean]), until: :sized)
   tab.click("Turn by itself")
   wait(300ms)
   expect note(tab, 1) == "Finding sizes…"
@@ -181,28 +174,28 @@ test "moving a slider stops the dial from turning by itself, and slides from the
   notch = tab.attribute("Mass dial", "aria-valuenow") else ""
   wait(1s)
   expect tab.is_visible("Turn by itself") and tab.attribute("Mass dial", "aria-valuenow") == notch
-  setting = saved(tab).layers[0].slide?.setting else panic("it was slid")
+  setting = saved_design(tab).layers[0].slide?.setting else panic("it was slid")
   expect notch != "100" and "{setting.start.notch}" == notch and setting.stop == 2
 }
 
 test "two layers that are slid onto one path both stay" {
   set_time_limit(120s)
-  tab = open_worked_out(design_of([:bean]))
+  tab = open_page(design_of([:bean]), until: :sized)
   press(tab, 1, "right")
-  var design = saved(tab)
+  var design = saved_design(tab)
   first = copy design.layers[0]
   expect design.add(Layer { ..first, origin: first.path(), ink: :mint, slide: none })
-  tab.store(:local, "design", json.encode(design))
+  store_design(tab, design)
   tab.reload()
   wait(1s)
   expect path_count(tab) == 2 and figures(tab, 1) == figures(tab, 2)
   tab.click(part(2, "[aria-label^=Remove]"))
-  expect saved(tab).layers == [first]
+  expect saved_design(tab).layers == [first]
 }
 
 test "two tabs that slide at the same time keep each other's work" {
   set_time_limit(120s)
-  tab = open_with(design_of([:bean, :ring]))
+  tab = open_page(design_of([:bean, :ring]))
   other = open_tab("/")
   wait(100ms)
   tab.press_in(slider(1), "right")
@@ -217,11 +210,11 @@ test "two tabs that slide at the same time keep each other's work" {
 
 test "a layer says how many threads miss an enlarged world, or which world its bright one would hit" {
   set_time_limit(120s)
-  tab = open_with(enlarged(Design.starter(), 12))
+  tab = open_page(enlarged(Design.starter(), 12))
   expect tab.texts(css(".layer .more")) == ["5 of 9 fit", "6 of 11 fit", "13 threads", "9 threads"]
   expect path_count(tab) == 33 and tab.count(css(".resting")) == 0
 
-  tab.store(:local, "design", json.encode(enlarged(Design.starter(), 16)))
+  store_design(tab, enlarged(Design.starter(), 16))
   wait(100ms)
   hit = "At 4× it would hit Ember."
   expect tab.texts(css(".layer .more")) == [hit, hit, "13 threads", "9 threads"]
@@ -230,7 +223,7 @@ test "a layer says how many threads miss an enlarged world, or which world its b
 
 test "a layer that's slid into an enlarged world keeps its slider, and can be slid clear" {
   set_time_limit(120s)
-  tab = open_worked_out(enlarged(design_of([:bean]), 16))
+  tab = open_page(enlarged(design_of([:bean]), 16), until: :sized)
   box = tab.bounding_box(slider(1))
   press(tab, 1, "home")
   expect text(tab, 1, ".more") == "At 4× it would hit Pearl." and path_count(tab) == 0
@@ -253,7 +246,7 @@ fn arcs(tab: BrowserTab) -> List<Text?> {
 
 test "trying a Size at other masses and putting it back gives the print that she had" {
   set_time_limit(240s)
-  tab = open_worked_out(Design.starter())
+  tab = open_page(Design.starter(), until: :sized)
   before = (download_file(tab).body, arcs(tab))
   turn_to(tab, "Twins")
   expect height(tab, gold) == 0.83
@@ -274,7 +267,7 @@ test "trying a Size at other masses and putting it back gives the print that she
 
 test "a flower that's slid away and back at other masses doesn't come back as a ring" {
   set_time_limit(240s)
-  tab = open_searched()
+  tab = open_page(until: :searched)
   tab.click(card(34))
   turn_to(tab, "Pluto & Charon")
   for key in ["right", "left"] { press(tab, picked, key) }
@@ -284,7 +277,7 @@ test "a flower that's slid away and back at other masses doesn't come back as a 
 
 test "undoing a slide at other masses keeps the slide before it, which can be undone in turn" {
   set_time_limit(240s)
-  tab = open_worked_out(Design.starter())
+  tab = open_page(Design.starter(), until: :sized)
   press(tab, blue, "right", times: 5)
   turn_to(tab, "Twins")
   for key in ["right", "left"] { press(tab, blue, key) }
@@ -296,7 +289,7 @@ test "undoing a slide at other masses keeps the slide before it, which can be un
 
 test "wherever a layer has been slid, a slide away and back leaves it as it was, and in her hand" {
   set_time_limit(240s)
-  tab = open_worked_out(design_of([:bean]))
+  tab = open_page(design_of([:bean]), until: :sized)
   for landmark in ["Pluto & Charon", "Twins", "Earth & Moon"] {
     turn_to(tab, landmark)
     before = (tab.texts(css(".layer")), figures(tab, 1), arcs(tab))
@@ -327,7 +320,7 @@ fn is_at_right_end(tab: BrowserTab, row: Int) -> Bool {
 
 test "a layer that's removed while it waits for its stops follows its slider after Undo, and not its card" {
   set_time_limit(240s)
-  tab = open_searched()
+  tab = open_page(until: :searched)
   tab.click(card(80))
 
   // A test's workers are too quick for her to act after a pick, but this layer's turn comes last.
@@ -362,13 +355,11 @@ fn leave_and_return(tab: BrowserTab, leaving: Leaving, pause: Duration, returnin
   match leaving {
     :button => tab.click("Remove Bean")
     :clear => tab.click("Clear")
-    :other_tab => tab.store(:local, "design", json.encode(design_of([:ring])))
+    :other_tab => store_design(tab, design_of([:ring]))
   }
 
   wait(pause)
-  if returning != :undo {
-    tab.store(:local, "design", json.encode(design_of([:ring, :bean])))
-  }
+  if returning != :undo { store_design(tab, design_of([:ring, :bean])) }
 
   if returning == :pick_and_undo {
     wait(20ms)
@@ -381,13 +372,13 @@ fn leave_and_return(tab: BrowserTab, leaving: Leaving, pause: Duration, returnin
 test "however a layer leaves and returns, it's drawn at its slider's stop, and no other slider moves it" {
   set_time_limit(240s)
   leaving = each(Leaving.button, Leaving.clear, Leaving.other_tab)
-  tab = open_with(design_of([]))
+  tab = open_page(design_of([]))
   for returning in Returning.all {
     if leaving == :other_tab and returning != :pick { continue }
 
     // Work on the stops begins at 200 ms. So the bean's are yet to come, on their way, or known.
     for (moment, pause) in [(100ms, 0ms), (100ms, 1s), (215ms, 1s), (1s, 1s)] {
-      tab.store(:local, "design", json.encode(design_of([:ring, :bean])), is_heard: false)
+      store_design(tab, design_of([:ring, :bean]), is_heard: false)
       tab.reload()
       wait(moment)
       tab.type(slider(2), "5")
@@ -403,7 +394,7 @@ test "however a layer leaves and returns, it's drawn at its slider's stop, and n
 
 test "Undo brings back a stop that a layer was waiting for only at the masses where she chose it" {
   set_time_limit(120s)
-  tab = open_with(design_of([:bean]))
+  tab = open_page(design_of([:bean]))
   tab.type(slider(1), "5")
   tab.click("Remove Bean")
   turn_to(tab, "Twins")

@@ -1,11 +1,13 @@
 import test_tabs { wait }
-import ./visits { design_of, download_file, enlarged, open_with }
+import ../testing/controls { download_file }
+import ../testing/designs { design_of, enlarged }
+import ../testing/visit { open_page }
 
 with test_tabs
 
 test "the download is the print at full size, named for its title" {
   set_time_limit(120s)
-  tab = open_with(design_of([:ring]))
+  tab = open_page(design_of([:ring]))
   tab.type("Title of the print", "For Ada")
   tab.reload()
   expect tab.value("Title of the print") == "For Ada"
@@ -20,12 +22,12 @@ test "the download is the print at full size, named for its title" {
 }
 
 test "an empty print can't be downloaded" {
-  expect open_with(design_of([])).is_disabled("Download")
+  expect open_page(design_of([])).is_disabled("Download")
 }
 
 test "a print whose layers are all lost at these masses isn't downloaded, and the page says why" {
   set_time_limit(120s)
-  tab = open_with(design_of([:eight]))
+  tab = open_page(design_of([:eight]))
   notice = "The print has no paths in it, so there's nothing to download."
   tab.click("Twins")
   tab.click("Download")
@@ -39,7 +41,7 @@ test "a print whose layers are all lost at these masses isn't downloaded, and th
 
 test "a print whose layers would all hit an enlarged world isn't downloaded" {
   set_time_limit(120s)
-  tab = open_with(enlarged(design_of([:four_petals]), 16))
+  tab = open_page(enlarged(design_of([:four_petals]), 16))
   tab.click("Download")
   wait(100ms)
   expect tab.is_visible("The print has no paths in it, so there's nothing to download.")

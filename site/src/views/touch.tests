@@ -1,5 +1,7 @@
 import test_tabs { BrowserTab, css, wait }
-import ./visits { design_of, open_by_touch, scroll_to }
+import ../testing/controls { scroll_to }
+import ../testing/designs { design_of }
+import ../testing/visit { open_page, phone }
 
 with test_tabs
 
@@ -21,7 +23,7 @@ fn swipe(tab: BrowserTab, slider: Str, along: F64, dx: F64, dy: F64) {
 
 test "a swipe up the page that starts on a slider only scrolls" {
   set_time_limit(240s)
-  tab = open_by_touch(390, 800)
+  tab = open_page(until: :searched, size: phone, has_touch: true)
   for _ in 0..5 { tab.press_in(blue_size, "right") }
   for slider in [blue_size, css(".layer:nth-child(4) .more input"), world_size, "Slowest launch"] {
     scroll_to(tab, slider, 600.0)
@@ -41,7 +43,7 @@ test "a swipe up the page that starts on a slider only scrolls" {
 
 test "a sideways drag or a tap sets a slider" {
   set_time_limit(240s)
-  tab = open_by_touch(390, 800)
+  tab = open_page(until: :searched, size: phone, has_touch: true)
   scroll_to(tab, blue_size, 600.0)
   swipe(tab, blue_size, 0.43, -130.0, 0.0)
   expect text(tab, ".layer:nth-child(3) :is(b, .height span, .remark)")
@@ -51,12 +53,12 @@ test "a sideways drag or a tap sets a slider" {
   expect text(tab, ".setting") == "4×"
 }
 
-fn saved(tab: BrowserTab) -> List<Text?> {
+fn all_stored(tab: BrowserTab) -> List<Text?> {
   ["design", "notch", "speeds"].map(key => tab.stored(:local, key))
 }
 
 // What the page shows includes each slider's value.
-fn state(tab: BrowserTab) -> (Text, List<Text?>) { (tab.screen(), saved(tab)) }
+fn state(tab: BrowserTab) -> (Text, List<Text?>) { (tab.screen(), all_stored(tab)) }
 
 // Each is where a finger goes, from where it came down. Some waver before they set off.
 const scrolls: List<List<(F64, F64)>> = [
@@ -72,7 +74,7 @@ const scrolls: List<List<(F64, F64)>> = [
 test "no touch that scrolls the page changes anything, even for a moment, whichever slider it's on" {
   set_time_limit(240s)
   (width, height) = each((390, 800), (820, 700))
-  tab = open_by_touch(width, height, design: design_of([:bean]))
+  tab = open_page(design_of([:bean]), until: :sized, size: (width, height), has_touch: true)
   for thumb in ["Slowest launch", "Fastest launch"] { tab.type(thumb, "125") }
   wait(2s)
   before = state(tab)
@@ -117,17 +119,17 @@ fn expect_thumb_at(tab: BrowserTab, slider: Str, x: F64) {
 
 test "each slider follows a tap, and follows a sideways drag before it ends" {
   set_time_limit(240s)
-  tab = open_by_touch(390, 800, design: design_of([:bean]))
+  tab = open_page(design_of([:bean]), until: :sized, size: phone, has_touch: true)
   for slider in [css(".size input"), css(".more input"), world_size, "Slowest launch"] {
     scroll_to(tab, slider, 600.0)
     for (along, dx, dy) in [(0.7, 0.0, 0.0), (0.5, -50.0, 0.0), (0.3, 60.0, -30.0)] {
       box = tab.bounding_box(slider)
       (x, y) = (box.x + along * box.width, box.y + box.height / 2.0 - tab.bounding_box(page).y)
-      before = saved(tab)
+      before = all_stored(tab)
       tab.finger_down(page, x, y)
       if dx == 0.0 { tab.finger_up() } else { tab.finger_move(page, x + dx, y + dy) }
       wait(100ms)
-      expect saved(tab) != before
+      expect all_stored(tab) != before
       expect_thumb_at(tab, slider, x + dx)
       if dx != 0.0 { tab.finger_up() }
       wait(100ms)
@@ -139,7 +141,7 @@ test "each slider follows a tap, and follows a sideways drag before it ends" {
 // A test's page doesn't glide by itself, so this sends the events of one that does.
 test "a finger that catches the page as it glides doesn't set the slider that it lands on" {
   set_time_limit(120s)
-  tab = open_by_touch(390, 800, design: design_of([:bean]))
+  tab = open_page(design_of([:bean]), until: :sized, size: phone, has_touch: true)
   for (events, setting) in [
     ("pointercancel scroll", "1×"),
     ("pointercancel scroll scrollend", "4×"),

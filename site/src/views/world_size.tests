@@ -1,9 +1,10 @@
-import json
-import test_tabs { BrowserTab, TestColor, css, open_blank_tab, open_tab, wait }
+import test_tabs { BrowserTab, TestColor, css, open_tab, wait }
 import ./disks { Disks }
 import ./picture { Picture }
-import ./visits { design_of, download_file, enlarged, open_with, path_count }
 import ../rules/design { Design }
+import ../testing/controls { download_file, path_count }
+import ../testing/designs { design_of, enlarged }
+import ../testing/visit { open_page, phone, saved_design }
 
 with test_tabs
 
@@ -11,7 +12,6 @@ const slider = css(".world-size input")
 
 fn setting(tab: BrowserTab) -> Text { tab.texts(css(".world-size .setting")).join("") }
 fn note(tab: BrowserTab) -> Text { tab.texts(css(".world-size .remark")).join("") }
-fn saved(tab: BrowserTab) -> Design { json.decode<Design>(tab.stored(:local, "design") else "") }
 
 fn press(tab: BrowserTab, key: Str, times: Int = 1) {
   for _ in 0..times { tab.press_in("World size", key) }
@@ -27,17 +27,9 @@ fn remove_first(tab: BrowserTab, count: Int) {
   for _ in 0..count { click(tab, css(".layer:first-child [aria-label^=Remove]")) }
 }
 
-fn open_first_visit() -> BrowserTab {
-  tab = open_with(Design.starter())
-  tab.store(:local, "design", none)
-  tab.reload()
-  wait(100ms)
-  tab
-}
-
 test "a first visit is at 1×, and 1.5× enlarges both worlds and keeps every path" {
   set_time_limit(240s)
-  tab = open_first_visit()
+  tab = open_page()
   expect setting(tab) == "1×"
   Disks.on_screen(tab).expect_radii(0.070, 0.016)
   press(tab, "right", times: 2)
@@ -49,7 +41,7 @@ test "a first visit is at 1×, and 1.5× enlarges both worlds and keeps every pa
 
 test "it runs from 1× to 4× by quarters, and says how many paths don't fit" {
   set_time_limit(120s)
-  tab = open_first_visit()
+  tab = open_page()
   var settings = List<Text>(), notes = List<Text>()
   press(tab, "left")
   for _ in 0..14 {
@@ -76,7 +68,7 @@ fn samples(tab: BrowserTab) -> List<TestColor> {
 
 test "moving World size and putting it back gives exactly the print that she had" {
   set_time_limit(240s)
-  tab = open_first_visit()
+  tab = open_page()
   (steps, away) = each((0, "end"), (6, "end"), (10, "home"))
   press(tab, "right", times: steps)
   before = (samples(tab), download_file(tab).body, tab.texts(css(".layer .more")))
@@ -85,19 +77,19 @@ test "moving World size and putting it back gives exactly the print that she had
   press(tab, "home")
   press(tab, "right", times: steps)
   is_same = (samples(tab), download_file(tab).body, tab.texts(css(".layer .more"))) == before
-  expect is_same and saved(tab) == enlarged(Design.starter(), 4 + steps)
+  expect is_same and saved_design(tab) == enlarged(Design.starter(), 4 + steps)
 }
 
-fn open_beans_at_largest() -> BrowserTab {
-  tab = open_first_visit()
+// Leaves just the beans of a first print, at 4×.
+fn keep_beans_at_largest(tab: BrowserTab) {
   remove_first(tab, 2)
   press(tab, "end")
-  tab
 }
 
 test "at 4× the beans are as they were, and the worlds follow the dial" {
   set_time_limit(240s)
-  tab = open_beans_at_largest()
+  tab = open_page()
+  keep_beans_at_largest(tab)
   expect setting(tab) == "4×" and note(tab) == ""
   Disks.on_screen(tab).expect_radii(0.279, 0.064)
   expect tab.texts(css(".layer .height span")) == ["1.65 tall", "1.59 tall"]
@@ -111,7 +103,8 @@ test "at 4× the beans are as they were, and the worlds follow the dial" {
 
 test "after a reload, the screen and the file have the same enlarged worlds, in the same places" {
   set_time_limit(240s)
-  tab = open_beans_at_largest()
+  tab = open_page()
+  keep_beans_at_largest(tab)
   tab.reload()
   file = Disks.in_file(Picture.from_png(download_file(tab).body))
   screen = Disks.on_screen(tab)
@@ -125,7 +118,7 @@ test "after a reload, the screen and the file have the same enlarged worlds, in 
 
 test "Pearl is whole when it lies beyond all the lace, and Clear leaves the worlds their size" {
   set_time_limit(240s)
-  tab = open_first_visit()
+  tab = open_page()
   remove_first(tab, 3)
   click(tab, "Twins")
   press(tab, "end")
@@ -146,7 +139,7 @@ const old_design = `{"title":"Old","notch":100,"layers":[{"origin":{"notch":100,
 
 test "a design that was saved before there was a World size opens at 1×, with its slide" {
   set_time_limit(120s)
-  tab = open_with(design_of([]))
+  tab = open_page(design_of([]))
   press(tab, "end")
   tab.store(:local, "design", old_design, is_heard: false)
   tab.reload()
@@ -157,7 +150,7 @@ test "a design that was saved before there was a World size opens at 1×, with i
 
 test "the setting stays as she picks, slides, removes and puts back, and cards don't change" {
   set_time_limit(120s)
-  tab = open_with(design_of([]))
+  tab = open_page(design_of([]))
   press(tab, "right", times: 6)
   tab.type("Slowest launch", "35")
   tab.type("Fastest launch", "45")
@@ -173,12 +166,12 @@ test "the setting stays as she picks, slides, removes and puts back, and cards d
   tab.press_in("Size of 4 petals", "right")
   click(tab, "Remove 4 petals")
   click(tab, "Undo")
-  expect setting(tab) == "2.5×" and saved(tab).layers[0].slide is not none
+  expect setting(tab) == "2.5×" and saved_design(tab).layers[0].slide is not none
 }
 
 test "one tab's World size and another's layers and dial are all kept" {
   set_time_limit(120s)
-  tab = open_with(design_of([:bean, :ring]))
+  tab = open_page(design_of([:bean, :ring]))
   other = open_tab("/")
   wait(100ms)
   other.click("Turn by itself")
@@ -204,7 +197,7 @@ fn expect_all_in_view(tab: BrowserTab, width: Int, height: Int) {
 
 test "the print and its controls fit the window, and the print follows a pointer's drag" {
   set_time_limit(120s)
-  tab = open_first_visit()
+  tab = open_page()
   box = tab.bounding_box(slider)
   tab.point_at(slider, 8.0, box.height / 2.0)
   tab.pointer_down()
@@ -224,13 +217,7 @@ test "the print and its controls fit the window, and the print follows a pointer
 
 test "on a phone, the whole print is in view while a finger moves World size" {
   set_time_limit(240s)
-  tab = open_blank_tab()
-  tab.add_touch_screen()
-  tab.set_reduced_motion(true)
-  tab.resize(390, 800)
-  tab.store(:local, "speeds", `{"slowest":250,"fastest":250}`)
-  tab.visit("/")
-  wait(100ms)
+  tab = open_page(size: phone, has_touch: true)
   box = tab.bounding_box(slider)
   tab.finger_down(slider, 10.0, box.height / 2.0)
   tab.finger_move(slider, 0.18 * box.width, box.height / 2.0)
@@ -239,5 +226,5 @@ test "on a phone, the whole print is in view while a finger moves World size" {
   expect_all_in_view(tab, 390, 800)
   Disks.on_screen(tab).expect_radii(0.105, 0.024, within: 0.009)
   tab.finger_up()
-  expect saved(tab).world_size == 6
+  expect saved_design(tab).world_size == 6
 }
