@@ -1,5 +1,5 @@
 import test_tabs { BrowserTab, css, open_tab, role, wait }
-import ./testing/controls { path_count }
+import ./testing/controls { dial, path_count, world_size_slider }
 import ./testing/designs { design_of }
 import ./testing/visit { open_page, phone }
 
@@ -42,7 +42,7 @@ test "it fits a phone, a tablet and a small laptop" {
     tab.resize(width, height)
     expect not tab.overflows_horizontally(css("html"))
     print = tab.bounding_box(css("#print"))
-    expect print.width > 300.0 and not print.overlaps(tab.bounding_box("Mass dial"))
+    expect print.width > 300.0 and not print.overlaps(tab.bounding_box(dial))
   }
 }
 
@@ -67,7 +67,7 @@ test "on a phone, the whole print stays in view while she uses the dial, a layer
   tab.tap(last_card)
   expect tab.attribute(last_card, "aria-pressed") == "true"
   expect_print_beside(tab, last_card)
-  for control in [last_slider, css("[aria-label='Mass dial']"), css(".world-size input")] {
+  for control in [last_slider, dial, world_size_slider] {
     tab.press_in(control, "right")
     expect_print_beside(tab, control)
   }

@@ -1,13 +1,11 @@
 import test_tabs { BrowserTab, css, open_tab, wait }
+import ../testing/controls { dial, dial_notch }
 import ../testing/designs { design_of }
 import ../testing/visit { open_page }
 
 with test_tabs
 
-const dial = "Mass dial"
-
 fn readout(tab: BrowserTab) -> List<Text> { tab.texts(css("[role=slider] text")) }
-fn notch(tab: BrowserTab) -> Text { tab.attribute(dial, "aria-valuenow") else "" }
 
 test "a landmark sets the masses, and the print follows it there and back" {
   set_time_limit(120s)
@@ -34,7 +32,7 @@ test "the keys turn the dial, and stop at its ends" {
     ("up", "300"),
   ] {
     tab.press_in(dial, key)
-    expect notch(tab) == expected
+    expect dial_notch(tab) == expected
   }
 
   tab.reload()
@@ -45,16 +43,16 @@ test "the dial follows a drag, and only a drag" {
   set_time_limit(120s)
   tab = open_tab("/")
   tab.point_at(dial, 150.0, 14.0)
-  expect notch(tab) == "100"
+  expect dial_notch(tab) == "100"
   tab.pointer_down()
-  expect notch(tab) == "150"
+  expect dial_notch(tab) == "150"
   tab.point_at(dial, 250.0, 46.0)
-  expect notch(tab) == "225"
+  expect dial_notch(tab) == "225"
   tab.point_at(dial, 200.0, 158.0)
-  expect notch(tab) == "300"
+  expect dial_notch(tab) == "300"
   tab.pointer_up()
   tab.point_at(dial, 150.0, 14.0)
-  expect notch(tab) == "300"
+  expect dial_notch(tab) == "300"
 }
 
 test "each layer has an arc over the masses where it closes" {
@@ -76,10 +74,10 @@ test "the dial turns by itself, comes back from the end, and stops when it's tou
   tab.press_in(dial, "end")
   tab.click("Turn by itself")
   wait(300ms)
-  expect 290 < (notch(tab).to_int() else 0) < 300
+  expect 290 < (dial_notch(tab).to_int() else 0) < 300
   tab.click("Earth & Moon")
   wait(300ms)
-  expect notch(tab) == "100" and tab.is_visible("Turn by itself")
+  expect dial_notch(tab) == "100" and tab.is_visible("Turn by itself")
 }
 
 // A browser has no lock on its storage, so any save of the design can erase another window's.
@@ -95,7 +93,7 @@ test "a dial that's turning never saves over the title and the layers" {
   expect tab.stored(:local, "design") == saved
 
   // The dial's setting is still shared, and still kept.
-  turned_to = notch(tab)
+  turned_to = dial_notch(tab)
   tab.reload()
-  expect turned_to != "100" and notch(tab) == turned_to and notch(other) == turned_to
+  expect turned_to != "100" and dial_notch(tab) == turned_to and dial_notch(other) == turned_to
 }

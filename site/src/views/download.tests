@@ -8,7 +8,7 @@ import ../rules/ribbon { weave }
 import ../rules/samples { Sample }
 import ../rules/track { follow }
 import ../rules/worlds { Worlds }
-import ../testing/controls { download_file }
+import ../testing/controls { dial, download_file }
 import ../testing/designs { design_of, enlarged, slid_to_left_end }
 import ../testing/visit { open_page, store_design }
 
@@ -168,7 +168,7 @@ test "the caption follows the dial and the title, each apart from the other" {
   tab = open_page(design_of([:ring]))
   var prints: List<Picture> = [download(tab)]
   for key in ["right", "end"] {
-    tab.press_in("Mass dial", key)
+    tab.press_in(dial, key)
     latest = download(tab)
     expect prints.all(earlier => not reads_like(masses_of(earlier), masses_of(latest)))
     expect reads_like(title_of(prints[0]), title_of(latest))

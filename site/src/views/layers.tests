@@ -1,17 +1,16 @@
-import test_tabs { BrowserTab, css, open_tab, wait }
+import test_tabs { css, open_tab, wait }
 import ../rules/design { Design, Origin, most_layers }
 import ../rules/samples { Sample }
-import ../testing/controls { path_count }
+import ../testing/controls { dial_notch, path_count }
 import ../testing/designs { design_of, slid_to_left_end }
+import ../testing/rows { layer_names }
 import ../testing/visit { open_page, saved_design, store_design }
 
 with test_tabs
 
-fn names(tab: BrowserTab) -> List<Text> { tab.texts(css(".layer b")) }
-
 test "each layer is labeled with its turns round each world" {
   tab = open_page(design_of([:seven_petals, :eight, :horseshoe]))
-  expect names(tab) == ["7 petals", "Knot", "Horseshoe"]
+  expect layer_names(tab) == ["7 petals", "Knot", "Horseshoe"]
   expect tab.texts(css(".layer .title small"))
     == ["Ember 5↺ · Pearl 0", "Ember 1↺ · Pearl 1↻", "Ember 0 · Pearl 0"]
 }
@@ -53,17 +52,17 @@ test "a layer that's lost at these masses says so, and leads back to where it cl
 test "removing and clearing can be undone" {
   tab = open_page(design_of([:bean, :ring]))
   tab.click("Remove Bean")
-  expect names(tab) == ["Ring"]
+  expect layer_names(tab) == ["Ring"]
   tab.click("Undo")
   wait(1s)
-  expect names(tab) == ["Ring", "Bean"]
+  expect layer_names(tab) == ["Ring", "Bean"]
   tab.click("Clear")
   wait(100ms)
   expect path_count(tab) == 0 and tab.is_disabled("Clear")
   expect tab.is_visible("The print is empty. Pick a path from the gallery to begin.")
   tab.click("Undo")
   wait(100ms)
-  expect names(tab) == ["Ring", "Bean"] and path_count(tab) == 2
+  expect layer_names(tab) == ["Ring", "Bean"] and path_count(tab) == 2
 }
 
 // Each layer is told from the others by its notch. None of them closes, so none is slow to weave.
@@ -123,8 +122,8 @@ test "two tabs that change the print keep each other's work" {
   other.click("Remove Ring")
   other.click("Sun & Jupiter")
   wait(100ms)
-  expect names(tab) == ["Wreath"] and names(other) == ["Wreath"]
-  expect tab.attribute("Mass dial", "aria-valuenow") == "0"
+  expect layer_names(tab) == ["Wreath"] and layer_names(other) == ["Wreath"]
+  expect dial_notch(tab) == "0"
 }
 
 test "a slid layer follows the dial from its new path, and Reset works where that's lost" {

@@ -6,7 +6,7 @@ import ../rules/family { Family }
 import ../rules/model { fly_slowly }
 import ../rules/motion { State }
 import ../rules/samples { Sample }
-import ../testing/controls { path_count }
+import ../testing/controls { card, dial, flower_card, path_count, search_between }
 import ../testing/designs { design_of, enlarged, slid_to_left_end }
 import ../testing/visit { open_page }
 
@@ -91,14 +91,11 @@ test "a layer that would hit an enlarged world has no thread and no moon, and is
   set_time_limit(120s)
   (size, has_room) = each((12, true), (13, false))
   tab = open_page(enlarged(design_of([:ring]), size))
-  tab.type("Slowest launch", "35")
-  tab.type("Fastest launch", "45")
-  wait(500ms)
-  card = "4 petals: 3 turns counterclockwise round Ember, 0 turns round Pearl"
-  tab.hover(card)
+  search_between(tab, 35, 45)
+  tab.hover(flower_card)
   expect overlay_marks(tab).has(true) == has_room
 
-  tab.click(card)
+  tab.click(flower_card)
   tab.click("Remove Ring")
   wait(100ms)
   expect (path_count(tab) > 0) == has_room
@@ -160,45 +157,39 @@ test "a moon moves to its layer's slid path" {
 test "a card's path is glimpsed on the print while the pointer is on it" {
   set_time_limit(120s)
   tab = open_page(design_of([:ring]))
-  tab.type("Slowest launch", "35")
-  tab.type("Fastest launch", "45")
-  wait(500ms)
+  search_between(tab, 35, 45)
   place = fly_slowly(0.01215, Sample.four_petals.seed().launch.state(), 1.0).finish
-  tab.hover("4 petals: 3 turns counterclockwise round Ember, 0 turns round Pearl")
+  tab.hover(flower_card)
   expect color_near(tab, "#overlay", place.x, place.y).r > 150
   tab.hover("Moons")
   expect color_near(tab, "#overlay", place.x, place.y).a == 0
 
   // Once it's picked, the glimpse mustn't cover the new layer.
-  tab.click("4 petals: 3 turns counterclockwise round Ember, 0 turns round Pearl")
+  tab.click(flower_card)
   expect color_near(tab, "#overlay", place.x, place.y).a == 0
 }
 
 test "a card for the masses that the dial has left isn't glimpsed on the print" {
   set_time_limit(120s)
   tab = open_page(design_of([:ring]))
-  tab.type("Slowest launch", "35")
-  tab.type("Fastest launch", "45")
-  wait(500ms)
-  tab.hover("4 petals: 3 turns counterclockwise round Ember, 0 turns round Pearl")
+  search_between(tab, 35, 45)
+  tab.hover(flower_card)
   place = fly_slowly(0.01215, Sample.four_petals.seed().launch.state(), 1.0).finish
   expect color_near(tab, "#overlay", place.x, place.y).r > 150
 
   // The old cards stay up for 400 ms.
-  tab.press_in("Mass dial", "right")
+  tab.press_in(dial, "right")
   wait(100ms)
-  tab.hover("4 petals: 3 turns counterclockwise round Ember, 0 turns round Pearl")
+  tab.hover(flower_card)
   expect color_near(tab, "#overlay", place.x, place.y).a == 0
 }
 
 test "a card's path is glimpsed while the keyboard is on it" {
   set_time_limit(120s)
   tab = open_page(design_of([:ring]))
-  tab.type("Slowest launch", "35")
-  tab.type("Fastest launch", "45")
-  wait(500ms)
+  search_between(tab, 35, 45)
   place = fly_slowly(0.01215, Sample.four_petals.seed().launch.state(), 1.0).finish
-  tab.press_in("4 petals: 3 turns counterclockwise round Ember, 0 turns round Pearl", "tab")
+  tab.press_in(flower_card, "tab")
   tab.press("shift+tab")
   expect color_near(tab, "#overlay", place.x, place.y).r > 150
   tab.focus("Moons")
@@ -214,19 +205,16 @@ fn overlay_marks(tab: BrowserTab) -> List<Bool> {
 test "the keyboard is shown what the pointer is, for cards that are picked and cards that aren't" {
   set_time_limit(120s)
   tab = open_page(design_of([:ring, :four_petals]))
-  tab.type("Slowest launch", "35")
-  tab.type("Fastest launch", "45")
-  wait(500ms)
+  search_between(tab, 35, 45)
   var kinds = Set<Bool>()
   for number in 1..=3 {
-    card = css(".shelf li:nth-child({number}) button")
-    is_picked = tab.attribute(card, "aria-pressed") == "true"
+    is_picked = tab.attribute(card(number), "aria-pressed") == "true"
     kinds.add(is_picked)
-    tab.hover(card)
+    tab.hover(card(number))
     by_pointer = overlay_marks(tab)
     expect by_pointer.has(true) == not is_picked
     tab.hover("Moons")
-    tab.press_in(card, "tab")
+    tab.press_in(card(number), "tab")
     tab.press("shift+tab")
     expect overlay_marks(tab) == by_pointer
     tab.focus("Moons")

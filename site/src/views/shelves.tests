@@ -3,17 +3,13 @@ import ../rules/gallery { Batch, Gallery }
 import ../rules/model { fly_slowly }
 import ../rules/samples { Sample }
 import ../rules/search { Speeds }
-import ../testing/controls { card, path_count, scroll_to }
+import ../testing/controls {
+  card, flower_card, flower_picture, open_shelf, path_count, scroll_to, search_between,
+}
 import ../testing/designs { design_of, slid_to_left_end }
 import ../testing/visit { open_page, phone, saved_design, store_design }
 
 with test_tabs
-
-fn search_between(tab: BrowserTab, slowest: Int, fastest: Int) {
-  tab.type("Slowest launch", "{slowest}")
-  tab.type("Fastest launch", "{fastest}")
-  wait(1s)
-}
 
 test "the counts, the shelves and the labels are those of the search that was asked for" {
   set_time_limit(120s)
@@ -41,7 +37,7 @@ test "a card puts its path in the print, and takes it out again" {
   set_time_limit(120s)
   tab = open_page(design_of([]))
   search_between(tab, 35, 45)
-  tab.click("4 petals: 3 turns counterclockwise round Ember, 0 turns round Pearl")
+  tab.click(flower_card)
   wait(100ms)
   expect path_count(tab) == 7 and tab.count(css(".shelf [aria-pressed=true]")) == 1
   tab.click(css(".shelf [aria-pressed=true]"))
@@ -67,7 +63,7 @@ test "a card that's picked just after the dial has turned is carried to the new 
   tab = open_page(design_of([]))
   search_between(tab, 35, 45)
   tab.click("Twins")
-  tab.click("4 petals: 3 turns counterclockwise round Ember, 0 turns round Pearl")
+  tab.click(flower_card)
   wait(100ms)
   expect tab.name_of(css("#print"))
     == "A print of 7 closed paths. Ember 50.0% · Pearl 50.0% · equal twins"
@@ -94,35 +90,32 @@ test "a card's picture is of its own path" {
   set_time_limit(120s)
   tab = open_page(design_of([]))
   search_between(tab, 35, 45)
-  picture = css("[aria-label^='4 petals: 3 turns counterclockwise round Ember, 0'] canvas")
-  side = tab.bounding_box(picture).width
+  side = tab.bounding_box(flower_picture).width
 
   // The picture spans from the flower's tip at -0.575 to 1.05, over 106 of its 120 units.
   scale = side * (106.0 / 120.0) / 1.625
   for time in [0.0, 0.8, 2.0, 4.0] {
     place = fly_slowly(0.01215, Sample.four_petals.seed().launch.state(), time).finish
     (x, y) = (side * 7.0 / 120.0 + (place.x + 0.575) * scale, side / 2.0 - place.y * scale)
-    expect [-1.0, -0.5, 0.0, 0.5, 1.0].any(dx => tab.color_at(picture, x + dx, y).a > 150)
+    expect [-1.0, -0.5, 0.0, 0.5, 1.0].any(dx => tab.color_at(flower_picture, x + dx, y).a > 150)
   }
 
-  expect tab.color_at(picture, 0.2 * side, 0.2 * side).a == 0
+  expect tab.color_at(flower_picture, 0.2 * side, 0.2 * side).a == 0
 }
 
 test "a path in the print keeps its tick when other speeds find it again" {
   set_time_limit(120s)
-  flower = "4 petals: 3 turns counterclockwise round Ember, 0 turns round Pearl"
   tab = open_page(design_of([]))
   search_between(tab, 35, 45)
-  tab.click(flower)
+  tab.click(flower_card)
   search_between(tab, 35, 40)
-  expect tab.attribute(flower, "aria-pressed") == "true"
-  tab.click(flower)
+  expect tab.attribute(flower_card, "aria-pressed") == "true"
+  tab.click(flower_card)
   expect tab.count(css(".layer")) == 0
 }
 
 test "a layer that its card takes out can be put back as it was" {
   set_time_limit(120s)
-  flower = "4 petals: 3 turns counterclockwise round Ember, 0 turns round Pearl"
   tab = open_page(design_of([:four_petals]))
   tab.type("Threads of 4 petals", "2")
   tab.click("Color of 4 petals")
@@ -132,7 +125,7 @@ test "a layer that its card takes out can be put back as it was" {
 
   // A second press, as in a double click, layers the path afresh.
   presses = each(1, 2)
-  for _ in 0..presses { tab.click(flower) }
+  for _ in 0..presses { tab.click(flower_card) }
   expect tab.stored(:local, "design") != styled
   tab.click("Undo")
   wait(100ms)
@@ -160,8 +153,6 @@ test "an Undo that finds the print full can be tried again once there's room" {
   tab.click("Undo")
   expect tab.is_visible("Remove Horseshoe")
 }
-
-fn open_shelf(tab: BrowserTab, title: Str) { tab.click(css("[role=tab]", showing: title)) }
 
 test "a slid layer's card stays ticked and removes it, and Undo brings it back as slid" {
   set_time_limit(120s)

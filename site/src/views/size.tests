@@ -1,101 +1,73 @@
 import test_tabs { BrowserTab, css, open_tab, wait }
 import ../rules/design { Design }
-import ../testing/controls { card, download_file, path_count }
+import ../testing/controls {
+  arcs, card, dial_notch, download_file, path_count, press, text_of, turn_to,
+}
 import ../testing/designs { design_of, enlarged }
+import ../testing/rows {
+  blue, figures, gold, height_of, part, picked, pink, remove_button, size_remark, size_slider,
+  summary, violet,
+}
 import ../testing/visit { open_page, saved_design, store_design }
 
 with test_tabs
-
-// The layers of a first visit's print, by their places in the list.
-const gold = 1
-const violet = 2
-const blue = 3
-const pink = 4
-const picked = 5
-
-fn part(row: Int, selector: Str) -> Text { css(".layer:nth-child({row}) {selector}") }
-fn slider(row: Int) -> Text { part(row, ".size input") }
-
-fn text(tab: BrowserTab, row: Int, selector: Str) -> Text {
-  tab.texts(part(row, selector)).join("")
-}
-
-fn note(tab: BrowserTab, row: Int) -> Text { text(tab, row, ".remark") }
-
-fn height(tab: BrowserTab, row: Int) -> F64 {
-  text(tab, row, ".height span").cut(' ').0.to_float() else panic("it has no height")
-}
-
-fn press(tab: BrowserTab, row: Int, key: Str, times: Int = 1) {
-  for _ in 0..times { tab.press_in(slider(row), key) }
-  wait(100ms)
-}
-
-fn turn_to(tab: BrowserTab, landmark: Str) {
-  tab.click(landmark)
-  wait(1s)
-}
-
-fn figures(tab: BrowserTab, row: Int) -> List<Text> {
-  tab.click(part(row, "[aria-label^=Figures]"))
-  shown = tab.texts(part(row, "dd"))
-  tab.press("escape")
-  shown
-}
 
 test "each end of a slider says why it's there, and the other layers stay as they were" {
   set_time_limit(240s)
   tab = open_page(Design.starter(), until: :sized)
   others = [gold, violet, pink].map(row => figures(tab, row))
-  expect height(tab, blue) == 1.65 and note(tab, blue) == ""
-  press(tab, blue, "end")
-  expect height(tab, blue) > 3.0 and note(tab, blue) == "It would hit Ember"
-  press(tab, blue, "home")
-  expect height(tab, blue) < 0.15 and note(tab, blue) == "It would hit Pearl"
-  expect text(tab, blue, "b") == "Ring" and text(tab, blue, ".title small") == "Ember 0 · Pearl 1↻"
+  expect height_of(tab, blue) == 1.65 and size_remark(tab, blue) == ""
+  press(tab, size_slider(blue), "end")
+  expect height_of(tab, blue) > 3.0 and size_remark(tab, blue) == "It would hit Ember"
+  press(tab, size_slider(blue), "home")
+  expect height_of(tab, blue) < 0.15 and size_remark(tab, blue) == "It would hit Pearl"
+  expect text_of(tab, part(blue, "b")) == "Ring"
+    and text_of(tab, part(blue, ".title small")) == "Ember 0 · Pearl 1↻"
   expect tab.attribute("Size of Ring", "aria-valuetext") == "0.05 tall. It would hit Pearl"
   expect (saved_design(tab).layers[2].ink, saved_design(tab).layers[2].threads) == (:sky, 13)
   expect [gold, violet, pink].map(row => figures(tab, row)) == others
 
-  expect height(tab, pink) == 1.59
-  press(tab, pink, "home")
-  expect height(tab, pink) < 0.15 and note(tab, pink) == "It goes no farther"
+  expect height_of(tab, pink) == 1.59
+  press(tab, size_slider(pink), "home")
+  expect height_of(tab, pink) < 0.15 and size_remark(tab, pink) == "It goes no farther"
 
   // A key that's pressed at an end isn't counted.
-  press(tab, pink, "left")
-  press(tab, pink, "right")
-  expect note(tab, pink) == ""
+  press(tab, size_slider(pink), "left")
+  press(tab, size_slider(pink), "right")
+  expect size_remark(tab, pink) == ""
 }
 
 test "a stop gives the same path after a reload and a turn of the dial" {
   set_time_limit(240s)
   tab = open_page(Design.starter(), until: :sized)
   at_first = figures(tab, blue)
-  press(tab, blue, "right", times: 5)
+  press(tab, size_slider(blue), "right", times: 5)
   slid = figures(tab, blue)
-  expect slid != at_first and height(tab, blue) > 1.75
+  expect slid != at_first and height_of(tab, blue) > 1.75
   tab.reload()
   turn_to(tab, "Twins")
   turn_to(tab, "Earth & Moon")
-  expect figures(tab, blue) == slid and tab.value(slider(blue)) == "5"
-  press(tab, blue, "left", times: 5)
+  expect figures(tab, blue) == slid and tab.value(size_slider(blue)) == "5"
+  press(tab, size_slider(blue), "left", times: 5)
   expect figures(tab, blue) == at_first and at_first[0] == "1.091"
-  expect text(tab, blue, ".count") == "13 threads" and saved_design(tab) == Design.starter()
+  expect text_of(tab, part(blue, ".count")) == "13 threads"
+    and saved_design(tab) == Design.starter()
 }
 
 test "a slid layer that's lost has no slider, but keeps its new name and its Reset" {
   set_time_limit(240s)
   tab = open_page(Design.starter(), until: :sized)
-  expect height(tab, gold) == 1.14
-  press(tab, gold, "home")
-  press(tab, violet, "end")
-  expect height(tab, gold) > 1.33 and note(tab, gold) == "It would hit Ember"
+  expect height_of(tab, gold) == 1.14
+  press(tab, size_slider(gold), "home")
+  press(tab, size_slider(violet), "end")
+  expect height_of(tab, gold) > 1.33 and size_remark(tab, gold) == "It would hit Ember"
   turn_to(tab, "Twins")
-  expect tab.has_text(part(gold, ".more"), "Lost at these masses") and tab.count(slider(gold)) == 0
+  expect tab.has_text(part(gold, ".more"), "Lost at these masses")
+    and tab.count(size_slider(gold)) == 0
   expect tab.texts(css(".resting b")) == ["4 petals", "Knot"]
   tab.click("Reset 4 petals")
   wait(1s)
-  expect tab.count(slider(gold)) == 1 and path_count(tab) == 31
+  expect tab.count(size_slider(gold)) == 1 and path_count(tab) == 31
 }
 
 test "a layer that's slid at other masses is as she left it when she comes back" {
@@ -103,65 +75,71 @@ test "a layer that's slid at other masses is as she left it when she comes back"
   tab = open_page(Design.starter(), until: :sized)
   turn_to(tab, "Twins")
   expect tab.name_of(css("#print")).ends_with("equal twins")
-  expect text(tab, blue, "b") == "Ring" and height(tab, blue) == 0.81
-  press(tab, blue, "home")
-  expect height(tab, blue) < 0.25 and note(tab, blue) == "It would hit Pearl"
-  press(tab, blue, "end")
-  expect height(tab, blue) > 3.5 and note(tab, blue) == "It would hit Ember"
+  expect text_of(tab, part(blue, "b")) == "Ring" and height_of(tab, blue) == 0.81
+  press(tab, size_slider(blue), "home")
+  expect height_of(tab, blue) < 0.25 and size_remark(tab, blue) == "It would hit Pearl"
+  press(tab, size_slider(blue), "end")
+  expect height_of(tab, blue) > 3.5 and size_remark(tab, blue) == "It would hit Ember"
 
-  tab.type(slider(blue), "30")
+  tab.type(size_slider(blue), "30")
   wait(100ms)
   left = (figures(tab, blue), tab.stored(:local, "design"))
-  expect height(tab, blue).is_near(2.0, 0.021)
+  expect height_of(tab, blue).is_near(2.0, 0.021)
   turn_to(tab, "Earth & Moon")
-  expect height(tab, blue) > 2.0 and tab.value(slider(blue)) == "0"
+  expect height_of(tab, blue) > 2.0 and tab.value(size_slider(blue)) == "0"
   turn_to(tab, "Twins")
   expect (figures(tab, blue), tab.stored(:local, "design")) == left
-  expect tab.value(slider(blue)) == "30"
+  expect tab.value(size_slider(blue)) == "30"
 }
 
 test "the print follows a drag, by a pointer or by a finger" {
   set_time_limit(120s)
   tab = open_page(design_of([:bean]), until: :sized)
-  box = tab.bounding_box(slider(1))
+  box = tab.bounding_box(size_slider(1))
   (start, y) = (0.43 * box.width, box.height / 2.0)
   is_finger = each(false, true)
   if is_finger {
-    tab.finger_down(slider(1), start, y)
+    tab.finger_down(size_slider(1), start, y)
   } else {
-    tab.point_at(slider(1), start, y)
+    tab.point_at(size_slider(1), start, y)
     tab.pointer_down()
   }
 
   var heights: List<F64> = [1.65]
   for along in [0.6, 0.8, 1.0] {
     x = along * box.width
-    if is_finger { tab.finger_move(slider(1), x, y) } else { tab.point_at(slider(1), x, y) }
+    if is_finger {
+      tab.finger_move(size_slider(1), x, y)
+    } else {
+      tab.point_at(size_slider(1), x, y)
+    }
+
     wait(100ms)
-    expect height(tab, 1) > heights[heights.size - 1] + 0.2 and tab.bounding_box(slider(1)) == box
-    heights.push(height(tab, 1))
+    expect height_of(tab, 1) > heights[heights.size - 1] + 0.2
+      and tab.bounding_box(size_slider(1)) == box
+    heights.push(height_of(tab, 1))
   }
 
-  expect note(tab, 1) == "It would hit Ember"
+  expect size_remark(tab, 1) == "It would hit Ember"
 }
 
 test "a slider that's moved while its stops are worked out takes effect when they are" {
   set_time_limit(120s)
   tab = open_page(design_of([:bean]))
-  expect note(tab, 1) == "Finding sizes…"
-  tab.press_in(slider(1), "end")
-  expect height(tab, 1) == 1.65
+  expect size_remark(tab, 1) == "Finding sizes…"
+  tab.press_in(size_slider(1), "end")
+  expect height_of(tab, 1) == 1.65
   wait(1s)
-  expect height(tab, 1) > 3.0 and tab.value(slider(1)) == "59"
+  expect height_of(tab, 1) > 3.0 and tab.value(size_slider(1)) == "59"
 
   // It's forgotten if the dial is turned first.
   tab.click("Reset Bean")
   tab.click("Twins")
   wait(50ms)
-  tab.press_in(slider(1), "end")
+  tab.press_in(size_slider(1), "end")
   turn_to(tab, "Pluto & Charon")
   turn_to(tab, "Twins")
-  expect saved_design(tab) == design_of([:bean]) and height(tab, 1) == 0.81
+  expect saved_design(tab) == design_of([:bean]) and height_of(tab, 1) == 0.81
 }
 
 test "moving a slider stops the dial from turning by itself, and slides from there" {
@@ -169,11 +147,16 @@ test "moving a slider stops the dial from turning by itself, and slides from the
   tab = open_page(design_of([:bean]), until: :sized)
   tab.click("Turn by itself")
   wait(300ms)
-  expect note(tab, 1) == "Finding sizes…"
-  if each(false, true) { tab.type(slider(1), "2") } else { press(tab, 1, "right", times: 2) }
-  notch = tab.attribute("Mass dial", "aria-valuenow") else ""
+  expect size_remark(tab, 1) == "Finding sizes…"
+  if each(false, true) {
+    tab.type(size_slider(1), "2")
+  } else {
+    press(tab, size_slider(1), "right", times: 2)
+  }
+
+  notch = dial_notch(tab)
   wait(1s)
-  expect tab.is_visible("Turn by itself") and tab.attribute("Mass dial", "aria-valuenow") == notch
+  expect tab.is_visible("Turn by itself") and dial_notch(tab) == notch
   setting = saved_design(tab).layers[0].slide?.setting else panic("it was slid")
   expect notch != "100" and "{setting.start.notch}" == notch and setting.stop == 2
 }
@@ -181,7 +164,7 @@ test "moving a slider stops the dial from turning by itself, and slides from the
 test "two layers that are slid onto one path both stay" {
   set_time_limit(120s)
   tab = open_page(design_of([:bean]), until: :sized)
-  press(tab, 1, "right")
+  press(tab, size_slider(1), "right")
   var design = saved_design(tab)
   first = copy design.layers[0]
   expect design.add(Layer { ..first, origin: first.path(), ink: :mint, slide: none })
@@ -189,7 +172,7 @@ test "two layers that are slid onto one path both stay" {
   tab.reload()
   wait(1s)
   expect path_count(tab) == 2 and figures(tab, 1) == figures(tab, 2)
-  tab.click(part(2, "[aria-label^=Remove]"))
+  tab.click(remove_button(2))
   expect saved_design(tab).layers == [first]
 }
 
@@ -198,13 +181,13 @@ test "two tabs that slide at the same time keep each other's work" {
   tab = open_page(design_of([:bean, :ring]))
   other = open_tab("/")
   wait(100ms)
-  tab.press_in(slider(1), "right")
-  other.press_in(slider(2), "left")
+  tab.press_in(size_slider(1), "right")
+  other.press_in(size_slider(2), "left")
   wait(1s)
-  other.press_in(slider(1), "right")
+  other.press_in(size_slider(1), "right")
   wait(100ms)
   for it in [tab, other] {
-    expect [1, 2].map(row => it.value(slider(row))) == ["2", "-1"]
+    expect [1, 2].map(row => it.value(size_slider(row))) == ["2", "-1"]
   }
 }
 
@@ -224,24 +207,12 @@ test "a layer says how many threads miss an enlarged world, or which world its b
 test "a layer that's slid into an enlarged world keeps its slider, and can be slid clear" {
   set_time_limit(120s)
   tab = open_page(enlarged(design_of([:bean]), 16), until: :sized)
-  box = tab.bounding_box(slider(1))
-  press(tab, 1, "home")
-  expect text(tab, 1, ".more") == "At 4× it would hit Pearl." and path_count(tab) == 0
-  expect tab.is_focused(slider(1)) and tab.bounding_box(slider(1)) == box
-  press(tab, 1, "right", times: 5)
-  expect text(tab, 1, ".more") == "1 thread" and path_count(tab) == 1
-}
-
-// A row's name and height, and its Reset if it has one.
-fn summary(tab: BrowserTab, row: Int) -> Text {
-  tab.texts(part(row, ":is(b, .height span, .reset)")).join(", ")
-}
-
-fn arcs(tab: BrowserTab) -> List<Text?> {
-  List.filled_by(
-    tab.count(css(".span")),
-    i => tab.attribute(css(".span:nth-of-type({i + 3})"), "d"),
-  )
+  box = tab.bounding_box(size_slider(1))
+  press(tab, size_slider(1), "home")
+  expect text_of(tab, part(1, ".more")) == "At 4× it would hit Pearl." and path_count(tab) == 0
+  expect tab.is_focused(size_slider(1)) and tab.bounding_box(size_slider(1)) == box
+  press(tab, size_slider(1), "right", times: 5)
+  expect text_of(tab, part(1, ".more")) == "1 thread" and path_count(tab) == 1
 }
 
 test "trying a Size at other masses and putting it back gives the print that she had" {
@@ -249,16 +220,16 @@ test "trying a Size at other masses and putting it back gives the print that she
   tab = open_page(Design.starter(), until: :sized)
   before = (download_file(tab).body, arcs(tab))
   turn_to(tab, "Twins")
-  expect height(tab, gold) == 0.83
-  press(tab, gold, "right")
-  expect height(tab, gold) == 0.85 and tab.count(css(".reset")) == 1
+  expect height_of(tab, gold) == 0.83
+  press(tab, size_slider(gold), "right")
+  expect height_of(tab, gold) == 0.85 and tab.count(css(".reset")) == 1
   if each(false, true) {
     tab.reload()
     wait(1s)
   }
 
-  press(tab, gold, "left")
-  expect height(tab, gold) == 0.83 and tab.count(css(".reset")) == 0
+  press(tab, size_slider(gold), "left")
+  expect height_of(tab, gold) == 0.83 and tab.count(css(".reset")) == 0
   turn_to(tab, "Earth & Moon")
   expect summary(tab, gold) == "4 petals, 1.14 tall"
   is_same = (download_file(tab).body, arcs(tab)) == before
@@ -270,7 +241,7 @@ test "a flower that's slid away and back at other masses doesn't come back as a 
   tab = open_page(until: :searched)
   tab.click(card(34))
   turn_to(tab, "Pluto & Charon")
-  for key in ["right", "left"] { press(tab, picked, key) }
+  for key in ["right", "left"] { press(tab, size_slider(picked), key) }
   turn_to(tab, "Earth & Moon")
   expect summary(tab, picked) == "8 petals, 1.46 tall"
 }
@@ -278,12 +249,12 @@ test "a flower that's slid away and back at other masses doesn't come back as a 
 test "undoing a slide at other masses keeps the slide before it, which can be undone in turn" {
   set_time_limit(240s)
   tab = open_page(Design.starter(), until: :sized)
-  press(tab, blue, "right", times: 5)
+  press(tab, size_slider(blue), "right", times: 5)
   turn_to(tab, "Twins")
-  for key in ["right", "left"] { press(tab, blue, key) }
+  for key in ["right", "left"] { press(tab, size_slider(blue), key) }
   turn_to(tab, "Earth & Moon")
   expect summary(tab, blue) == "Bean, 1.81 tall, Reset"
-  press(tab, blue, "left", times: 5)
+  press(tab, size_slider(blue), "left", times: 5)
   expect summary(tab, blue) == "Bean, 1.65 tall"
 }
 
@@ -293,14 +264,14 @@ test "wherever a layer has been slid, a slide away and back leaves it as it was,
   for landmark in ["Pluto & Charon", "Twins", "Earth & Moon"] {
     turn_to(tab, landmark)
     before = (tab.texts(css(".layer")), figures(tab, 1), arcs(tab))
-    press(tab, 1, "right")
+    press(tab, size_slider(1), "right")
     tab.reload()
     wait(1s)
 
     // The second press passes through the stop where it began.
-    tab.focus(slider(1))
+    tab.focus(size_slider(1))
     always(
-      () => tab.is_focused(slider(1)) and path_count(tab) == 1,
+      () => tab.is_focused(size_slider(1)) and path_count(tab) == 1,
       () => {
         for key in ["left", "left", "right"] {
           tab.press(key)
@@ -310,12 +281,12 @@ test "wherever a layer has been slid, a slide away and back leaves it as it was,
     )
 
     expect (tab.texts(css(".layer")), figures(tab, 1), arcs(tab)) == before
-    press(tab, 1, "right", times: 2)
+    press(tab, size_slider(1), "right", times: 2)
   }
 }
 
 fn is_at_right_end(tab: BrowserTab, row: Int) -> Bool {
-  tab.attribute(slider(row), "max") == tab.value(slider(row))
+  tab.attribute(size_slider(row), "max") == tab.value(size_slider(row))
 }
 
 test "a layer that's removed while it waits for its stops follows its slider after Undo, and not its card" {
@@ -327,24 +298,25 @@ test "a layer that's removed while it waits for its stops follows its slider aft
   tab.reload()
   wait(150ms)
   while tab.count(css(".size.busy")) > 1 { wait(1ms) }
-  expect summary(tab, picked) == "9 petals, 2.37 tall" and note(tab, picked) == "Finding sizes…"
-  tab.press_in(slider(picked), "end")
-  tab.click(part(picked, "[aria-label^=Remove]"))
+  expect summary(tab, picked) == "9 petals, 2.37 tall"
+    and size_remark(tab, picked) == "Finding sizes…"
+  tab.press_in(size_slider(picked), "end")
+  tab.click(remove_button(picked))
   wait(6s)
   is_undone = each(true, false)
   tab.click(if is_undone { "Undo" } else { card(80) })
   wait(1s)
   others = [gold, violet, pink, picked]
-  before = others.map(row => (summary(tab, row), tab.value(slider(row))))
+  before = others.map(row => (summary(tab, row), tab.value(size_slider(row))))
   if is_undone {
     expect summary(tab, picked) == "16 petals, 3.31 tall, Reset" and is_at_right_end(tab, picked)
   } else {
-    expect summary(tab, picked) == "9 petals, 2.37 tall" and tab.value(slider(picked)) == "0"
+    expect summary(tab, picked) == "9 petals, 2.37 tall" and tab.value(size_slider(picked)) == "0"
   }
 
-  press(tab, blue, "right")
-  expect height(tab, blue) == 1.68
-  expect others.map(row => (summary(tab, row), tab.value(slider(row)))) == before
+  press(tab, size_slider(blue), "right")
+  expect height_of(tab, blue) == 1.68
+  expect others.map(row => (summary(tab, row), tab.value(size_slider(row)))) == before
 }
 
 type Leaving = button | clear | other_tab
@@ -363,7 +335,7 @@ fn leave_and_return(tab: BrowserTab, leaving: Leaving, pause: Duration, returnin
 
   if returning == :pick_and_undo {
     wait(20ms)
-    tab.type(slider(2), "-3")
+    tab.type(size_slider(2), "-3")
   }
 
   if returning != :pick { tab.click("Undo") }
@@ -381,13 +353,13 @@ test "however a layer leaves and returns, it's drawn at its slider's stop, and n
       store_design(tab, design_of([:ring, :bean]), is_heard: false)
       tab.reload()
       wait(moment)
-      tab.type(slider(2), "5")
+      tab.type(size_slider(2), "5")
       leave_and_return(tab, leaving, pause, returning)
       wait(1s)
       expected = if returning == :pick { ("0", 1.65) } else { ("5", 1.81) }
-      expect (tab.value(slider(2)), height(tab, 2)) == expected
-      press(tab, 1, "right")
-      expect (tab.value(slider(2)), height(tab, 2)) == expected
+      expect (tab.value(size_slider(2)), height_of(tab, 2)) == expected
+      press(tab, size_slider(1), "right")
+      expect (tab.value(size_slider(2)), height_of(tab, 2)) == expected
     }
   }
 }
@@ -395,13 +367,13 @@ test "however a layer leaves and returns, it's drawn at its slider's stop, and n
 test "Undo brings back a stop that a layer was waiting for only at the masses where she chose it" {
   set_time_limit(120s)
   tab = open_page(design_of([:bean]))
-  tab.type(slider(1), "5")
+  tab.type(size_slider(1), "5")
   tab.click("Remove Bean")
   turn_to(tab, "Twins")
   is_turned_back = each(false, true)
   if is_turned_back { turn_to(tab, "Earth & Moon") }
   tab.click("Undo")
   wait(1s)
-  expect (tab.value(slider(1)), height(tab, 1))
+  expect (tab.value(size_slider(1)), height_of(tab, 1))
     == if is_turned_back { ("5", 1.81) } else { ("0", 0.81) }
 }

@@ -1,15 +1,14 @@
 import test_tabs { BrowserTab, css, wait }
-import ../testing/controls { scroll_to }
+import ../testing/controls {
+  scroll_to, search_between, text_of, world_size_shown, world_size_slider,
+}
 import ../testing/designs { design_of }
+import ../testing/rows { blue, part, pink, size_slider }
 import ../testing/visit { open_page, phone }
 
 with test_tabs
 
 const page = css("main")
-const blue_size = css(".layer:nth-child(3) .size input")
-const world_size = css(".world-size input")
-
-fn text(tab: BrowserTab, selector: Str) -> Text { tab.texts(css(selector)).join(" | ") }
 
 // Puts a finger on a slider, `along` of the way from its left end, moves it and lifts it.
 fn swipe(tab: BrowserTab, slider: Str, along: F64, dx: F64, dy: F64) {
@@ -24,33 +23,38 @@ fn swipe(tab: BrowserTab, slider: Str, along: F64, dx: F64, dy: F64) {
 test "a swipe up the page that starts on a slider only scrolls" {
   set_time_limit(240s)
   tab = open_page(until: :searched, size: phone, has_touch: true)
-  for _ in 0..5 { tab.press_in(blue_size, "right") }
-  for slider in [blue_size, css(".layer:nth-child(4) .more input"), world_size, "Slowest launch"] {
+  for _ in 0..5 { tab.press_in(size_slider(blue), "right") }
+  for slider in [
+    size_slider(blue),
+    part(pink, ".more input"),
+    world_size_slider,
+    "Slowest launch",
+  ] {
     scroll_to(tab, slider, 600.0)
     top = tab.bounding_box(slider).y
     swipe(tab, slider, 0.8, 0.0, -200.0)
     expect tab.bounding_box(slider).y < top - 150.0
-    expect text(tab, ".layer:nth-child(3) .height span") == "1.81 tall"
-    expect text(tab, ".layer:nth-child(4) .count, .setting, output")
-      == "9 threads | 1× | 0.00 to 2.00"
+    expect text_of(tab, part(blue, ".height span")) == "1.81 tall"
+    expect text_of(tab, part(pink, ".count")) == "9 threads" and world_size_shown(tab) == "1×"
+    expect text_of(tab, css("output")) == "0.00 to 2.00"
     expect tab.is_visible("201 different shapes")
   }
 
   tab.reload()
   wait(100ms)
-  expect text(tab, ".layer:nth-child(3) .height span") == "1.81 tall"
+  expect text_of(tab, part(blue, ".height span")) == "1.81 tall"
 }
 
 test "a sideways drag or a tap sets a slider" {
   set_time_limit(240s)
   tab = open_page(until: :searched, size: phone, has_touch: true)
-  scroll_to(tab, blue_size, 600.0)
-  swipe(tab, blue_size, 0.43, -130.0, 0.0)
-  expect text(tab, ".layer:nth-child(3) :is(b, .height span, .remark)")
-    == "Ring | 0.05 tall | It would hit Pearl"
-  scroll_to(tab, world_size, 600.0)
-  swipe(tab, world_size, 0.99, 0.0, 0.0)
-  expect text(tab, ".setting") == "4×"
+  scroll_to(tab, size_slider(blue), 600.0)
+  swipe(tab, size_slider(blue), 0.43, -130.0, 0.0)
+  expect text_of(tab, part(blue, ":is(b, .height span, .remark)"))
+    == "Ring, 0.05 tall, It would hit Pearl"
+  scroll_to(tab, world_size_slider, 600.0)
+  swipe(tab, world_size_slider, 0.99, 0.0, 0.0)
+  expect world_size_shown(tab) == "4×"
 }
 
 fn all_stored(tab: BrowserTab) -> List<Text?> {
@@ -75,8 +79,7 @@ test "no touch that scrolls the page changes anything, even for a moment, whiche
   set_time_limit(240s)
   (width, height) = each((390, 800), (820, 700))
   tab = open_page(design_of([:bean]), until: :sized, size: (width, height), has_touch: true)
-  for thumb in ["Slowest launch", "Fastest launch"] { tab.type(thumb, "125") }
-  wait(2s)
+  search_between(tab, 125, 125)
   before = state(tab)
   sliders = css("input[type=range]")
   expect tab.count(sliders) >= 5
@@ -120,7 +123,7 @@ fn expect_thumb_at(tab: BrowserTab, slider: Str, x: F64) {
 test "each slider follows a tap, and follows a sideways drag before it ends" {
   set_time_limit(240s)
   tab = open_page(design_of([:bean]), until: :sized, size: phone, has_touch: true)
-  for slider in [css(".size input"), css(".more input"), world_size, "Slowest launch"] {
+  for slider in [size_slider(1), part(1, ".more input"), world_size_slider, "Slowest launch"] {
     scroll_to(tab, slider, 600.0)
     for (along, dx, dy) in [(0.7, 0.0, 0.0), (0.5, -50.0, 0.0), (0.3, 60.0, -30.0)] {
       box = tab.bounding_box(slider)
@@ -147,7 +150,7 @@ test "a finger that catches the page as it glides doesn't set the slider that it
     ("pointercancel scroll scrollend", "4×"),
   ] {
     for event in events.words() { tab.fire_event(page, event) }
-    swipe(tab, world_size, 0.99, 0.0, 0.0)
-    expect text(tab, ".setting") == setting
+    swipe(tab, world_size_slider, 0.99, 0.0, 0.0)
+    expect world_size_shown(tab) == setting
   }
 }

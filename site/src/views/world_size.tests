@@ -2,38 +2,35 @@ import test_tabs { BrowserTab, TestColor, css, open_tab, wait }
 import ./disks { Disks }
 import ./picture { Picture }
 import ../rules/design { Design }
-import ../testing/controls { download_file, path_count }
+import ../testing/controls {
+  download_file, flower_card, flower_picture, path_count, press, search_between, text_of,
+  world_size_shown, world_size_slider,
+}
 import ../testing/designs { design_of, enlarged }
+import ../testing/rows { remove_button }
 import ../testing/visit { open_page, phone, saved_design }
 
 with test_tabs
 
-const slider = css(".world-size input")
+fn world_size_remark(tab: BrowserTab) -> Text { text_of(tab, css(".world-size .remark")) }
 
-fn setting(tab: BrowserTab) -> Text { tab.texts(css(".world-size .setting")).join("") }
-fn note(tab: BrowserTab) -> Text { tab.texts(css(".world-size .remark")).join("") }
-
-fn press(tab: BrowserTab, key: Str, times: Int = 1) {
-  for _ in 0..times { tab.press_in("World size", key) }
-  wait(100ms)
-}
-
-fn click(tab: BrowserTab, target: Str) {
+fn click_and_wait(tab: BrowserTab, target: Str) {
   tab.click(target)
   wait(200ms)
 }
 
 fn remove_first(tab: BrowserTab, count: Int) {
-  for _ in 0..count { click(tab, css(".layer:first-child [aria-label^=Remove]")) }
+  for _ in 0..count { click_and_wait(tab, remove_button(1)) }
 }
 
 test "a first visit is at 1×, and 1.5× enlarges both worlds and keeps every path" {
   set_time_limit(240s)
   tab = open_page()
-  expect setting(tab) == "1×"
+  expect world_size_shown(tab) == "1×"
   Disks.on_screen(tab).expect_radii(0.070, 0.016)
-  press(tab, "right", times: 2)
-  expect setting(tab) == "1.5×" and tab.attribute(slider, "aria-valuetext") == "1.5×"
+  press(tab, world_size_slider, "right", times: 2)
+  expect world_size_shown(tab) == "1.5×"
+    and tab.attribute(world_size_slider, "aria-valuetext") == "1.5×"
   Disks.on_screen(tab).expect_radii(0.105, 0.024)
   expect tab.name_of(css("#print"))
     == "A print of 42 closed paths. Ember 98.785% · Pearl 1.215% · like Earth & Moon"
@@ -43,20 +40,20 @@ test "it runs from 1× to 4× by quarters, and says how many paths don't fit" {
   set_time_limit(120s)
   tab = open_page()
   var settings = List<Text>(), notes = List<Text>()
-  press(tab, "left")
+  press(tab, world_size_slider, "left")
   for _ in 0..14 {
-    settings.push(setting(tab))
-    notes.push(note(tab))
-    press(tab, "right")
+    settings.push(world_size_shown(tab))
+    notes.push(world_size_remark(tab))
+    press(tab, world_size_slider, "right")
   }
 
   expect settings.join(" ") == "1× 1.25× 1.5× 1.75× 2× 2.25× 2.5× 2.75× 3× 3.25× 3.5× 3.75× 4× 4×"
   expect [3, 4, 8].map(i => notes[i]) == ["", "1 path doesn't fit", "9 paths don't fit"]
-  expect tab.attribute(slider, "aria-valuetext") == "4×. 20 paths don't fit"
+  expect tab.attribute(world_size_slider, "aria-valuetext") == "4×. 20 paths don't fit"
 }
 
 // Some rows of the print's pixels, through the worlds, the lace and the legend.
-fn samples(tab: BrowserTab) -> List<TestColor> {
+fn pixel_rows(tab: BrowserTab) -> List<TestColor> {
   width = tab.bounding_box(css("#print")).width
   [0.45, 0.51, 1.115].flat_map(
     down => List.filled_by(
@@ -70,34 +67,34 @@ test "moving World size and putting it back gives exactly the print that she had
   set_time_limit(240s)
   tab = open_page()
   (steps, away) = each((0, "end"), (6, "end"), (10, "home"))
-  press(tab, "right", times: steps)
-  before = (samples(tab), download_file(tab).body, tab.texts(css(".layer .more")))
-  press(tab, away)
-  expect samples(tab) != before.0 and download_file(tab).body != before.1
-  press(tab, "home")
-  press(tab, "right", times: steps)
-  is_same = (samples(tab), download_file(tab).body, tab.texts(css(".layer .more"))) == before
+  press(tab, world_size_slider, "right", times: steps)
+  before = (pixel_rows(tab), download_file(tab).body, tab.texts(css(".layer .more")))
+  press(tab, world_size_slider, away)
+  expect pixel_rows(tab) != before.0 and download_file(tab).body != before.1
+  press(tab, world_size_slider, "home")
+  press(tab, world_size_slider, "right", times: steps)
+  is_same = (pixel_rows(tab), download_file(tab).body, tab.texts(css(".layer .more"))) == before
   expect is_same and saved_design(tab) == enlarged(Design.starter(), 4 + steps)
 }
 
 // Leaves just the beans of a first print, at 4×.
 fn keep_beans_at_largest(tab: BrowserTab) {
   remove_first(tab, 2)
-  press(tab, "end")
+  press(tab, world_size_slider, "end")
 }
 
 test "at 4× the beans are as they were, and the worlds follow the dial" {
   set_time_limit(240s)
   tab = open_page()
   keep_beans_at_largest(tab)
-  expect setting(tab) == "4×" and note(tab) == ""
+  expect world_size_shown(tab) == "4×" and world_size_remark(tab) == ""
   Disks.on_screen(tab).expect_radii(0.279, 0.064)
   expect tab.texts(css(".layer .height span")) == ["1.65 tall", "1.59 tall"]
   expect tab.texts(css(".layer .count")) == ["13 threads", "9 threads"]
   for (landmark, ember, pearl) in [("Sun & Jupiter", 0.280, 0.028), ("Twins", 0.222, 0.222)] {
-    click(tab, landmark)
+    click_and_wait(tab, landmark)
     Disks.on_screen(tab).expect_radii(ember, pearl)
-    expect setting(tab) == "4×"
+    expect world_size_shown(tab) == "4×"
   }
 }
 
@@ -108,7 +105,7 @@ test "after a reload, the screen and the file have the same enlarged worlds, in 
   tab.reload()
   file = Disks.in_file(Picture.from_png(download_file(tab).body))
   screen = Disks.on_screen(tab)
-  expect setting(tab) == "4×" and tab.value(slider) == "4"
+  expect world_size_shown(tab) == "4×" and tab.value(world_size_slider) == "4"
   file.expect_radii(0.279, 0.064, within: 0.0015)
   screen.expect_radii(0.279, 0.064)
   for (a, b) in [(file.ember, screen.ember), (file.pearl, screen.pearl)] {
@@ -120,13 +117,13 @@ test "Pearl is whole when it lies beyond all the lace, and Clear leaves the worl
   set_time_limit(240s)
   tab = open_page()
   remove_first(tab, 3)
-  click(tab, "Twins")
-  press(tab, "end")
+  click_and_wait(tab, "Twins")
+  press(tab, world_size_slider, "end")
   disks = Disks.on_screen(tab)
   disks.expect_radii(0.222, 0.222)
   expect path_count(tab) == 9 and 0.85 < disks.pearl.right < 0.93
-  click(tab, "Clear")
-  expect setting(tab) == "4×" and path_count(tab) == 0
+  click_and_wait(tab, "Clear")
+  expect world_size_shown(tab) == "4×" and path_count(tab) == 0
   Disks.on_screen(tab).expect_radii(0.222, 0.222)
 }
 
@@ -140,33 +137,31 @@ const old_design = `{"title":"Old","notch":100,"layers":[{"origin":{"notch":100,
 test "a design that was saved before there was a World size opens at 1×, with its slide" {
   set_time_limit(120s)
   tab = open_page(design_of([]))
-  press(tab, "end")
+  press(tab, world_size_slider, "end")
   tab.store(:local, "design", old_design, is_heard: false)
   tab.reload()
   wait(1s)
-  expect setting(tab) == "1×" and tab.value("Size of Bean") == "5"
+  expect world_size_shown(tab) == "1×" and tab.value("Size of Bean") == "5"
   expect tab.texts(css(".layer .height span")) == ["1.81 tall"] and path_count(tab) == 13
 }
 
 test "the setting stays as she picks, slides, removes and puts back, and cards don't change" {
   set_time_limit(120s)
   tab = open_page(design_of([]))
-  press(tab, "right", times: 6)
-  tab.type("Slowest launch", "35")
-  tab.type("Fastest launch", "45")
-  wait(1s)
+  press(tab, world_size_slider, "right", times: 6)
+  search_between(tab, 35, 45)
 
   // On this card Ember's center is 44.5 of 120 units across, and its radius is 4.5.
-  picture = css("[aria-label^='4 petals: 3 turns counterclockwise round Ember, 0'] canvas")
-  unit = tab.bounding_box(picture).width / 120.0
-  expect [3.5, 6.0].map(up => tab.color_at(picture, 44.5 * unit, (60.0 - up) * unit).a) == [255, 0]
+  unit = tab.bounding_box(flower_picture).width / 120.0
+  expect [3.5, 6.0].map(up => tab.color_at(flower_picture, 44.5 * unit, (60.0 - up) * unit).a)
+    == [255, 0]
 
-  click(tab, "4 petals: 3 turns counterclockwise round Ember, 0 turns round Pearl")
+  click_and_wait(tab, flower_card)
   wait(1s)
   tab.press_in("Size of 4 petals", "right")
-  click(tab, "Remove 4 petals")
-  click(tab, "Undo")
-  expect setting(tab) == "2.5×" and saved_design(tab).layers[0].slide is not none
+  click_and_wait(tab, "Remove 4 petals")
+  click_and_wait(tab, "Undo")
+  expect world_size_shown(tab) == "2.5×" and saved_design(tab).layers[0].slide is not none
 }
 
 test "one tab's World size and another's layers and dial are all kept" {
@@ -175,12 +170,12 @@ test "one tab's World size and another's layers and dial are all kept" {
   other = open_tab("/")
   wait(100ms)
   other.click("Turn by itself")
-  tab.press_in(slider, "right")
+  tab.press_in(world_size_slider, "right")
   other.click("Remove Ring")
-  tab.press_in(slider, "right")
+  tab.press_in(world_size_slider, "right")
   wait(200ms)
   for it in [tab, other] {
-    expect setting(it) == "1.5×" and it.count(css(".layer")) == 1
+    expect world_size_shown(it) == "1.5×" and it.count(css(".layer")) == 1
   }
 }
 
@@ -198,13 +193,15 @@ fn expect_all_in_view(tab: BrowserTab, width: Int, height: Int) {
 test "the print and its controls fit the window, and the print follows a pointer's drag" {
   set_time_limit(120s)
   tab = open_page()
-  box = tab.bounding_box(slider)
-  tab.point_at(slider, 8.0, box.height / 2.0)
+  box = tab.bounding_box(world_size_slider)
+  tab.point_at(world_size_slider, 8.0, box.height / 2.0)
   tab.pointer_down()
   for (along, said, paths) in [(0.5, "2.5×", 37), (0.73, "3.25×", 22)] {
-    tab.point_at(slider, along * box.width, box.height / 2.0)
+    tab.point_at(world_size_slider, along * box.width, box.height / 2.0)
     wait(50ms)
-    expect setting(tab) == said and path_count(tab) == paths and tab.bounding_box(slider) == box
+    expect world_size_shown(tab) == said
+      and path_count(tab) == paths
+      and tab.bounding_box(world_size_slider) == box
   }
 
   tab.pointer_up()
@@ -218,11 +215,11 @@ test "the print and its controls fit the window, and the print follows a pointer
 test "on a phone, the whole print is in view while a finger moves World size" {
   set_time_limit(240s)
   tab = open_page(size: phone, has_touch: true)
-  box = tab.bounding_box(slider)
-  tab.finger_down(slider, 10.0, box.height / 2.0)
-  tab.finger_move(slider, 0.18 * box.width, box.height / 2.0)
+  box = tab.bounding_box(world_size_slider)
+  tab.finger_down(world_size_slider, 10.0, box.height / 2.0)
+  tab.finger_move(world_size_slider, 0.18 * box.width, box.height / 2.0)
   wait(100ms)
-  expect setting(tab) == "1.5×" and path_count(tab) == 42
+  expect world_size_shown(tab) == "1.5×" and path_count(tab) == 42
   expect_all_in_view(tab, 390, 800)
   Disks.on_screen(tab).expect_radii(0.105, 0.024, within: 0.009)
   tab.finger_up()
