@@ -1,6 +1,5 @@
 // These read the pixels of the downloaded print, which has 2.4 for each unit of its layout.
 import test_tabs { BoundingBox, BrowserTab, TestColor, css, wait }
-import ./picture { Picture }
 import ../rules/design { Design }
 import ../rules/model { fly_slowly }
 import ../rules/orbit { Orbit, close }
@@ -10,6 +9,8 @@ import ../rules/track { follow }
 import ../rules/worlds { Worlds }
 import ../testing/controls { dial, download_file }
 import ../testing/designs { design_of, enlarged, slid_to_left_end }
+import ../testing/frame { Frame, ring_frame, worlds_y }
+import ../testing/picture { Picture }
 import ../testing/visit { open_page, store_design }
 
 with test_tabs
@@ -22,16 +23,6 @@ fn print_of(tab: BrowserTab, design: Design) -> Picture {
   download(tab)
 }
 
-fn brightness(color: TestColor) -> Int { color.r + color.g + color.b }
-
-// The brightest of the four pixels that are nearest to a place.
-fn color_near(picture: Picture, x: F64, y: F64) -> TestColor {
-  colors = [(-0.5, -0.5), (0.5, -0.5), (-0.5, 0.5), (0.5, 0.5)].map(
-    ((dx, dy)) => picture.color_at(Int(x + dx), Int(y + dy))
-  )
-  colors.max_by(brightness) else TestColor {}
-}
-
 // Where the plain model has the moon, at this part of its lap.
 fn place_on(orbit: Orbit, part: F64) -> (F64, F64) {
   finish =
@@ -40,7 +31,7 @@ fn place_on(orbit: Orbit, part: F64) -> (F64, F64) {
 }
 
 // A ribbon's threads, in order across it.
-fn threads_of(sample: Sample, notch: Int, count: Int) -> List<Orbit> {
+fn threads_across(sample: Sample, notch: Int, count: Int) -> List<Orbit> {
   seed = follow(100, sample.seed())?.at(notch) else panic("the sample goes this far")
   ribbon = weave(Worlds.at(notch), seed, count) else panic("it closes")
   (ribbon.sides + [ribbon.middle]).sorted_by(thread => thread.seed.launch.x)
@@ -53,20 +44,17 @@ test "every thread is in the download, at the dial's masses, with darkness betwe
   design.restyle(design.layers[0].origin, :gold, 5)
   picture = download(open_page(design))
 
-  // The picture spans from the outermost thread's launch to 1.1, over 860 units.
-  threads = threads_of(:ring, notch, 5)
-  left = threads[0].seed.launch.x
-  scale = 2.4 * 860.0 / (1.1 - left)
+  // The picture spans from the outermost thread's launch.
+  threads = threads_across(:ring, notch, 5)
+  frame = Frame { left: threads[0].seed.launch.x }
   expect threads.size == 5
   for part in [0.1, 0.35, 0.6, 0.85] {
-    places = threads
-      .map(thread => place_on(thread, part))
-      .map(((x, y)) => (2.4 * 70.0 + (x - left) * scale, 2.4 * 510.0 - y * scale))
+    places = threads.map(thread => place_on(thread, part))
     for i, (x, y) in places {
-      thread = color_near(picture, x, y)
+      thread = frame.color_in_file(picture, x, y)
       expect thread.r > 110 and thread.r > thread.b + 30
       (next_x, next_y) = places.get(i + 1) else break
-      expect color_near(picture, (x + next_x) / 2.0, (y + next_y) / 2.0).r < 70
+      expect frame.color_in_file(picture, (x + next_x) / 2.0, (y + next_y) / 2.0).r < 70
     }
   }
 }
@@ -76,15 +64,10 @@ test "each layer is in the download, in its own color, even one that was picked 
   tab = open_page(design_of([:ring]))
   store_design(tab, design_of([:ring, :four_petals]))
   picture = download(tab)
-
-  // Both set out from -0.575, so the picture spans from there to 1.1.
-  scale = 2.4 * 860.0 / 1.675
   for part in [0.1, 0.4, 0.9] {
     colors = [Sample.ring, Sample.four_petals]
       .map(sample => place_on(sample.orbit(), part))
-      .map(
-        ((x, y)) => color_near(picture, 2.4 * 70.0 + (x + 0.575) * scale, 2.4 * 510.0 - y * scale)
-      )
+      .map(((x, y)) => ring_frame.color_in_file(picture, x, y))
     expect colors[0].r > 240 and colors[0].b < 130
     expect colors[1].b > 240 and colors[1].r < 130
   }
@@ -148,10 +131,10 @@ test "the download has a slid layer's new path, and its new name" {
   // The ring is within the worlds' own bounds, so the picture spans from -0.1 to 1.1.
   seed = slid_to_left_end(design, 0).layers[0].path().seed
   ring = close(Worlds.at(100), seed) else panic("a stop closes")
-  scale = 2.4 * 860.0 / 1.2
+  frame = Frame { left: -0.1 }
   for part in [0.1, 0.4, 0.9] {
     (x, y) = place_on(ring, part)
-    thread = color_near(picture, 2.4 * 70.0 + (x + 0.1) * scale, 2.4 * 510.0 - y * scale)
+    thread = frame.color_in_file(picture, x, y)
     expect (x - 1.0).hypot(y) < 0.075 and thread.b > 240 and thread.r < 170
   }
 
@@ -202,11 +185,12 @@ test "the print on the screen is the one that's downloaded" {
   picture = download(tab)
 
   // This crosses the ring's threads.
+  row = Int(worlds_y(2400.0))
   for x in 160..260 {
-    expect on_screen(tab, box, x, 1224) == picture.color_at(x, 1224)
+    expect on_screen(tab, box, x, row) == picture.color_at(x, row)
   }
 
-  expect patch(picture, 160, 1224, 100, 1).any(light => light > 150)
+  expect patch(picture, 160, row, 100, 1).any(light => light > 150)
 
   // These cross the title, the masses and both lines of the legend. The browser hints letters
   // differently on a canvas that's in the page, which moves an edge by less than a pixel.

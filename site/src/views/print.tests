@@ -1,26 +1,17 @@
 // These read pixels, at places that are worked out here from the plain model and the print's
 // layout.
 import test_tabs { BrowserTab, TestColor, css, wait }
-import ./disks { Disks }
 import ../rules/family { Family }
 import ../rules/model { fly_slowly }
 import ../rules/motion { State }
 import ../rules/samples { Sample }
 import ../testing/controls { card, dial, flower_card, path_count, search_between }
 import ../testing/designs { design_of, enlarged, slid_to_left_end }
+import ../testing/disks { Disks }
+import ../testing/frame { Frame, print_width, ring_frame, worlds_y }
 import ../testing/visit { open_page }
 
 with test_tabs
-
-// With just the ring, the picture spans from -0.575 to 1.1, over 860 of the print's 1000 units.
-fn color_near(tab: BrowserTab, canvas: Str, x: F64, y: F64, left: F64 = -0.575) -> TestColor {
-  pixel = tab.bounding_box(css("#print")).width / 1000.0
-  scale = 860.0 / (1.1 - left)
-  (across, down) = (pixel * (70.0 + (x - left) * scale), pixel * (510.0 - y * scale))
-  around = [(0.0, 0.0), (0.5, 0.0), (-0.5, 0.0), (0.0, 0.5), (0.0, -0.5)]
-  colors = around.map(((dx, dy)) => tab.color_at(css(canvas), across + dx, down + dy))
-  colors.max_by(it => it.a * (it.r + it.g + it.b)) else TestColor {}
-}
 
 fn ring_at(time: F64) -> (F64, F64) {
   finish = fly_slowly(0.01215, Sample.ring.seed().launch.state(), time).finish
@@ -35,15 +26,15 @@ test "the thread is drawn where the moon flies, in its layer's color" {
   tab = open_page(design_of([:ring]))
   for time in [0.2, 0.7, 1.3] {
     (x, y) = ring_at(time)
-    expect is_gold(color_near(tab, "#print", x, y))
-    expect is_dark(color_near(tab, "#print", 0.8 * x, 0.8 * y))
+    expect is_gold(ring_frame.color_on_screen(tab, "#print", x, y))
+    expect is_dark(ring_frame.color_on_screen(tab, "#print", 0.8 * x, 0.8 * y))
   }
 
   tab.click("Color of Ring")
   tab.click("Sky")
   wait(50ms)
   (x, y) = ring_at(0.7)
-  sky = color_near(tab, "#print", x, y)
+  sky = ring_frame.color_on_screen(tab, "#print", x, y)
   expect sky.b > 150 and sky.b > sky.r + 60
 }
 
@@ -51,10 +42,10 @@ test "each world is drawn at its place, as large as the disk that paths must mis
   tab = open_page(design_of([:ring]))
 
   // Ember's radius is 0.0697, and Pearl's is 0.0161.
-  expect color_near(tab, "#print", 0.0, -0.064).r > 240
-    and color_near(tab, "#print", 0.0, -0.077).r < 140
-  expect color_near(tab, "#print", 1.0, -0.012).b > 240
-    and color_near(tab, "#print", 1.0, -0.022).b < 160
+  expect ring_frame.color_on_screen(tab, "#print", 0.0, -0.064).r > 240
+    and ring_frame.color_on_screen(tab, "#print", 0.0, -0.077).r < 140
+  expect ring_frame.color_on_screen(tab, "#print", 1.0, -0.012).b > 240
+    and ring_frame.color_on_screen(tab, "#print", 1.0, -0.022).b < 160
 }
 
 test "enlarged worlds are whole, beside the lace or with none left" {
@@ -79,11 +70,10 @@ test "a large world's glow ends before the lace that's near it" {
   tab = open_page(enlarged(design_of([:ring]), 16))
 
   // Ember's rim is at 0.279, and the ring at 0.575. Pearl has grown by 0.048, and so has the frame.
-  pixel = tab.bounding_box(css("#print")).width / 1000.0
-  scale = 860.0 / (1.148 + 0.575)
-  colors = [0.27, 0.29, 0.42].map(
-    y => tab.color_at(css("#print"), pixel * (70.0 + 0.575 * scale), pixel * (510.0 - y * scale))
-  )
+  frame = Frame { ..ring_frame, right: 1.148 }
+  colors = [0.27, 0.29, 0.42]
+    .map(y => frame.locate(print_width(tab), 0.0, y))
+    .map(((across, down)) => tab.color_at(css("#print"), across, down))
   expect colors[0].r == 255 and 50 < colors[1].r < 100 and is_dark(colors[2])
 }
 
@@ -109,18 +99,18 @@ test "a moon runs the way that its label says, and only while moons are on" {
   set_time_limit(120s)
   tab = open_page(design_of([:ring]))
   expect tab.texts(css(".layer .title small")) == ["Ember 1↻ · Pearl 0"]
-  expect color_near(tab, "#overlay", -0.575, 0.0).a == 0
+  expect ring_frame.color_on_screen(tab, "#overlay", -0.575, 0.0).a == 0
   tab.click("Moons")
   wait(700ms)
 
   // Clockwise from the left is over the top.
   (x, y) = ring_at(0.47)
   expect y > 0.5
-    and color_near(tab, "#overlay", x, y).a > 150
-    and color_near(tab, "#overlay", x, -y).a == 0
+    and ring_frame.color_on_screen(tab, "#overlay", x, y).a > 150
+    and ring_frame.color_on_screen(tab, "#overlay", x, -y).a == 0
   tab.click("Moons")
   wait(50ms)
-  expect color_near(tab, "#overlay", x, y).a == 0
+  expect ring_frame.color_on_screen(tab, "#overlay", x, y).a == 0
 }
 
 test "a moon keeps its place in its lap when the dial turns" {
@@ -136,7 +126,7 @@ test "a moon keeps its place in its lap when the dial turns" {
   lap = (0.7 * 20.05 / Sample.ring.period).floor_mod(1.0)
   place =
     fly_slowly(0.1085, State { x: -0.571135, y: 0.0, vx: 0.0, vy: 1.810267 }, lap * 1.955559).finish
-  expect color_near(tab, "#overlay", place.x, place.y).a > 50
+  expect ring_frame.color_on_screen(tab, "#overlay", place.x, place.y).a > 50
 }
 
 test "a moon moves to its layer's slid path" {
@@ -151,7 +141,8 @@ test "a moon moves to its layer's slid path" {
   seed = Family.of(Worlds.at(100), Sample.ring.seed())?.at(-10).seed else panic("it closes")
   place = fly_slowly(0.01215, seed.launch.state(), 0.47).finish
   expect seed.launch.x.is_near(-0.375, 0.02)
-  expect color_near(tab, "#overlay", place.x, place.y, left: seed.launch.x).a > 150
+  frame = Frame { left: seed.launch.x }
+  expect frame.color_on_screen(tab, "#overlay", place.x, place.y).a > 150
 }
 
 test "a card's path is glimpsed on the print while the pointer is on it" {
@@ -160,13 +151,13 @@ test "a card's path is glimpsed on the print while the pointer is on it" {
   search_between(tab, 35, 45)
   place = fly_slowly(0.01215, Sample.four_petals.seed().launch.state(), 1.0).finish
   tab.hover(flower_card)
-  expect color_near(tab, "#overlay", place.x, place.y).r > 150
+  expect ring_frame.color_on_screen(tab, "#overlay", place.x, place.y).r > 150
   tab.hover("Moons")
-  expect color_near(tab, "#overlay", place.x, place.y).a == 0
+  expect ring_frame.color_on_screen(tab, "#overlay", place.x, place.y).a == 0
 
   // Once it's picked, the glimpse mustn't cover the new layer.
   tab.click(flower_card)
-  expect color_near(tab, "#overlay", place.x, place.y).a == 0
+  expect ring_frame.color_on_screen(tab, "#overlay", place.x, place.y).a == 0
 }
 
 test "a card for the masses that the dial has left isn't glimpsed on the print" {
@@ -175,13 +166,13 @@ test "a card for the masses that the dial has left isn't glimpsed on the print" 
   search_between(tab, 35, 45)
   tab.hover(flower_card)
   place = fly_slowly(0.01215, Sample.four_petals.seed().launch.state(), 1.0).finish
-  expect color_near(tab, "#overlay", place.x, place.y).r > 150
+  expect ring_frame.color_on_screen(tab, "#overlay", place.x, place.y).r > 150
 
   // The old cards stay up for 400 ms.
   tab.press_in(dial, "right")
   wait(100ms)
   tab.hover(flower_card)
-  expect color_near(tab, "#overlay", place.x, place.y).a == 0
+  expect ring_frame.color_on_screen(tab, "#overlay", place.x, place.y).a == 0
 }
 
 test "a card's path is glimpsed while the keyboard is on it" {
@@ -191,14 +182,14 @@ test "a card's path is glimpsed while the keyboard is on it" {
   place = fly_slowly(0.01215, Sample.four_petals.seed().launch.state(), 1.0).finish
   tab.press_in(flower_card, "tab")
   tab.press("shift+tab")
-  expect color_near(tab, "#overlay", place.x, place.y).r > 150
+  expect ring_frame.color_on_screen(tab, "#overlay", place.x, place.y).r > 150
   tab.focus("Moons")
-  expect color_near(tab, "#overlay", place.x, place.y).a == 0
+  expect ring_frame.color_on_screen(tab, "#overlay", place.x, place.y).a == 0
 }
 
 // Which of some places across the print have something drawn over them.
 fn overlay_marks(tab: BrowserTab) -> List<Bool> {
-  middle = 0.51 * tab.bounding_box(css("#print")).width
+  middle = worlds_y(print_width(tab))
   List.filled_by(130, i => tab.color_at(css("#overlay"), 5.0 * F64(i), middle).a > 0)
 }
 

@@ -3,9 +3,7 @@ import ../rules/gallery { Batch, Gallery }
 import ../rules/model { fly_slowly }
 import ../rules/samples { Sample }
 import ../rules/search { Speeds }
-import ../testing/controls {
-  card, flower_card, flower_picture, open_shelf, path_count, scroll_to, search_between,
-}
+import ../testing/controls { card, flower_card, flower_picture, open_shelf, path_count, scroll_to, search_between }
 import ../testing/designs { design_of, slid_to_left_end }
 import ../testing/visit { open_page, phone, saved_design, store_design }
 

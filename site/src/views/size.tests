@@ -1,13 +1,8 @@
 import test_tabs { BrowserTab, css, open_tab, wait }
 import ../rules/design { Design }
-import ../testing/controls {
-  arcs, card, dial_notch, download_file, path_count, press, text_of, turn_to,
-}
+import ../testing/controls { arcs, card, dial_notch, download_file, path_count, press, text_of, turn_to }
 import ../testing/designs { design_of, enlarged }
-import ../testing/rows {
-  blue, figures, gold, height_of, part, picked, pink, remove_button, size_remark, size_slider,
-  summary, violet,
-}
+import ../testing/rows { blue, figures, gold, height_of, part, picked, pink, remove_button, size_remark, size_slider, summary, violet }
 import ../testing/visit { open_page, saved_design, store_design }
 
 with test_tabs

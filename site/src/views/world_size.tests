@@ -1,12 +1,13 @@
 import test_tabs { BrowserTab, TestColor, css, open_tab, wait }
-import ./disks { Disks }
-import ./picture { Picture }
 import ../rules/design { Design }
 import ../testing/controls {
   download_file, flower_card, flower_picture, path_count, press, search_between, text_of,
   world_size_shown, world_size_slider,
 }
 import ../testing/designs { design_of, enlarged }
+import ../testing/disks { Disks }
+import ../testing/frame { print_width }
+import ../testing/picture { Picture }
 import ../testing/rows { remove_button }
 import ../testing/visit { open_page, phone, saved_design }
 
@@ -54,7 +55,7 @@ test "it runs from 1× to 4× by quarters, and says how many paths don't fit" {
 
 // Some rows of the print's pixels, through the worlds, the lace and the legend.
 fn pixel_rows(tab: BrowserTab) -> List<TestColor> {
-  width = tab.bounding_box(css("#print")).width
+  width = print_width(tab)
   [0.45, 0.51, 1.115].flat_map(
     down => List.filled_by(
       100,

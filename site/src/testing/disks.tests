@@ -1,5 +1,6 @@
 // Measures the worlds in a print, from the row of pixels that runs through both.
 import test_tabs { BrowserTab, TestColor, css }
+import ./frame { print_width, worlds_y }
 import ./picture { Picture }
 
 // A disk's edges, as parts of the print's width.
@@ -8,18 +9,18 @@ pub data Disk { left: F64, right: F64 }
 pub data Disks { ember: Disk, pearl: Disk }
 
 pub fn Disks.on_screen(tab: BrowserTab) -> Disks {
-  width = tab.bounding_box(css("#print")).width
+  width = print_width(tab)
   count = tab.attribute(css("#print"), "width")?.to_int() else panic("it's been painted")
   Disks.in_row(
     List.filled_by(
       count,
-      x => tab.color_at(css("#print"), (F64(x) + 0.5) * width / F64(count), 0.51 * width),
+      x => tab.color_at(css("#print"), (F64(x) + 0.5) * width / F64(count), worlds_y(width)),
     )
   )
 }
 
 pub fn Disks.in_file(picture: Picture) -> Disks {
-  Disks.in_row(List.filled_by(picture.width, x => picture.color_at(x, 1224)))
+  Disks.in_row(List.filled_by(picture.width, x => picture.color_at(x, Int(worlds_y(2400.0)))))
 }
 
 fn Disks.in_row(row: [TestColor]) -> Disks {
