@@ -8,8 +8,8 @@ import ../testing/designs { design_of, enlarged }
 import ../testing/disks { Disks }
 import ../testing/frame { print_width }
 import ../testing/picture { Picture }
-import ../testing/rows { remove_button }
-import ../testing/visit { open_page, phone, saved_design }
+import ../testing/rows { part, remove_button, size_slider }
+import ../testing/visit { open_page, phone, saved_design, store_design }
 
 with test_tabs
 
@@ -51,6 +51,30 @@ test "it runs from 1× to 4× by quarters, and says how many paths don't fit" {
   expect settings.join(" ") == "1× 1.25× 1.5× 1.75× 2× 2.25× 2.5× 2.75× 3× 3.25× 3.5× 3.75× 4× 4×"
   expect [3, 4, 8].map(i => notes[i]) == ["", "1 path doesn't fit", "9 paths don't fit"]
   expect tab.attribute(world_size_slider, "aria-valuetext") == "4×. 20 paths don't fit"
+}
+
+test "a layer says how many threads miss an enlarged world, or which world its bright one would hit" {
+  set_time_limit(120s)
+  tab = open_page(enlarged(Design.starter(), 12))
+  expect tab.texts(css(".layer .more")) == ["5 of 9 fit", "6 of 11 fit", "13 threads", "9 threads"]
+  expect path_count(tab) == 33 and tab.count(css(".resting")) == 0
+
+  store_design(tab, enlarged(Design.starter(), 16))
+  wait(100ms)
+  hit = "At 4× it would hit Ember."
+  expect tab.texts(css(".layer .more")) == [hit, hit, "13 threads", "9 threads"]
+  expect path_count(tab) == 22 and tab.texts(css(".resting b")) == ["4 petals", "4 petals"]
+}
+
+test "a layer that's slid into an enlarged world keeps its slider, and can be slid clear" {
+  set_time_limit(120s)
+  tab = open_page(enlarged(design_of([:bean]), 16), until: :sized)
+  box = tab.bounding_box(size_slider(1))
+  press(tab, size_slider(1), "home")
+  expect text_of(tab, part(1, ".more")) == "At 4× it would hit Pearl." and path_count(tab) == 0
+  expect tab.is_focused(size_slider(1)) and tab.bounding_box(size_slider(1)) == box
+  press(tab, size_slider(1), "right", times: 5)
+  expect text_of(tab, part(1, ".more")) == "1 thread" and path_count(tab) == 1
 }
 
 // Some rows of the print's pixels, through the worlds, the lace and the legend.
