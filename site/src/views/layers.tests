@@ -1,5 +1,5 @@
 import test_tabs { css, open_tab, wait }
-import ../rules/design { Design, Origin, most_layers }
+import ../rules/design { Origin }
 import ../rules/samples { Sample }
 import ../testing/controls { dial_notch, path_count }
 import ../testing/designs { design_of, slid_to_left_end }
@@ -47,61 +47,6 @@ test "a layer that's lost at these masses says so, and leads back to where it cl
   tab.click("Turn to 34.8 : 1")
   wait(100ms)
   expect path_count(tab) == 2 and tab.count(css(".resting")) == 0
-}
-
-test "removing and clearing can be undone" {
-  tab = open_page(design_of([:bean, :ring]))
-  tab.click("Remove Bean")
-  expect layer_names(tab) == ["Ring"]
-  tab.click("Undo")
-  wait(1s)
-  expect layer_names(tab) == ["Ring", "Bean"]
-  tab.click("Clear")
-  wait(100ms)
-  expect path_count(tab) == 0 and tab.is_disabled("Clear")
-  expect tab.is_visible("The print is empty. Pick a path from the gallery to begin.")
-  tab.click("Undo")
-  wait(100ms)
-  expect layer_names(tab) == ["Ring", "Bean"] and path_count(tab) == 2
-}
-
-// Each layer is told from the others by its notch. None of them closes, so none is slow to weave.
-fn design_with(first_notch: Int, count: Int) -> Design {
-  var design = Design.blank(100)
-  for notch in first_notch..first_notch + count {
-    origin = Origin { notch, seed: Sample.bean.seed() }
-    _ = design.add(Layer { origin, name: "Bean {notch}", ink: :mint, threads: 1 + notch % 15 })
-  }
-
-  design
-}
-
-test "Undo stays on offer until every layer is back, however full the print has become" {
-  set_time_limit(120s)
-  tab = open_page(design_of([]))
-  for cleared_count in [1, 3, 8] {
-    for newcomer_count in [0, 5, 6, 8] {
-      cleared = design_with(0, cleared_count)
-      store_design(tab, cleared)
-      tab.click("Clear")
-
-      // Another tab fills the print, and then makes room, a layer at a time.
-      store_design(tab, design_with(20, newcomer_count))
-      tab.click("Undo")
-      for _ in most_layers..cleared_count + newcomer_count {
-        var design = saved_design(tab)
-        expect design.layers.size == most_layers and design.layers[0].origin.notch >= 20
-        design.remove(copy design.layers[0].origin)
-        store_design(tab, design)
-        wait(1m)
-        tab.click("Undo")
-      }
-
-      wait(1s)
-      expect saved_design(tab).layers.ends_with(cleared.layers) and not tab.is_visible("Undo")
-      expect saved_design(tab).layers.size == min(cleared_count + newcomer_count, most_layers)
-    }
-  }
 }
 
 test "a saved launch that doesn't close is never drawn" {

@@ -3,9 +3,7 @@ import test_tabs { css, open_tab, wait }
 import ../rules/design { Design }
 import ../testing/controls { path_count, press, text_of, turn_to }
 import ../testing/designs { design_of }
-import ../testing/rows {
-  blue, figures, gold, height_of, part, pink, remove_button, size_remark, size_slider, violet,
-}
+import ../testing/rows { blue, figures, gold, height_of, part, pink, remove_button, size_remark, size_slider, violet }
 import ../testing/visit { open_page, saved_design, store_design }
 
 with test_tabs
