@@ -4,6 +4,7 @@ import ./model { expect_true_to_its_label, fly_slowly }
 import ./samples { Sample }
 import ./search { Speeds, search_spot }
 import ./shape { Bounds }
+import ./strides { distance_to_stride }
 import ./track { follow }
 
 // The layers of a first visit's print.
@@ -97,14 +98,8 @@ test "a touchy path, whose steps are blurred by rounding, isn't cut short" {
   expect family.last() - family.first() > 190
 }
 
-fn distance_to_stride(point: Point, from: Point, to: Point) -> F64 {
-  (dx, dy, x, y) = (to.x - from.x, to.y - from.y, point.x - from.x, point.y - from.y)
-  part = ((x * dx + y * dy) / (dx * dx + dy * dy + 1e-30)).clamp(0.0, 1.0)
-  length(x - part * dx, y - part * dy)
-}
-
 // How far the first path gets from the second's line. Every 10th point of half a lap is tried.
-fn farthest_from(orbit: Orbit, other: Orbit) -> F64 {
+fn farthest_from_line(orbit: Orbit, other: Orbit) -> F64 {
   line = other.flight.points[..]
   var farthest = 0.0
   for at in 0..=orbit.flight.points.size / 2 by 10 {
@@ -128,7 +123,7 @@ test "the stops of the paths that a search finds keep the rules, and are about 0
     family = family_of(notch, start.seed)
     orbits = orbits_of(family)
     expect orbits.all(orbit => orbit.winds_like(start))
-    for i in 1..orbits.size by 4 { moves.push(farthest_from(orbits[i], orbits[i - 1])) }
+    for i in 1..orbits.size by 4 { moves.push(farthest_from_line(orbits[i], orbits[i - 1])) }
 
     // Right is the way in which it gets longer.
     lengths = orbits.map(orbit => path_length(orbit.flight.points))
@@ -158,6 +153,6 @@ test "no stop is an earlier one again" {
   orbits = orbits_of(family_of(100, Seed { launch, period: 6.3287537537188445 }))
   expect orbits.size > 3
   for i, orbit in orbits {
-    expect orbits[..i].all(earlier => farthest_from(orbit, earlier) > 0.005)
+    expect orbits[..i].all(earlier => farthest_from_line(orbit, earlier) > 0.005)
   }
 }

@@ -1,7 +1,8 @@
-import ./flight { Launch, Point }
+import ./flight { Launch }
 import ./model { expect_true_to_its_label }
 import ./samples { Sample }
 import ./search { Speeds, search_spot }
+import ./strides { distance_to_stride }
 
 test "every thread of a ribbon is a closed path of its own, by the plain model too" {
   sample = each(Sample.all)
@@ -29,12 +30,6 @@ test "a ribbon that comes to the end of its family doesn't double back" {
   places = (ribbon.sides + [ribbon.middle]).map(thread => thread.seed.launch.x).sorted()
   expect places.size == 5
   for i in 1..places.size { expect places[i] - places[i - 1] > 0.01 }
-}
-
-fn distance_to_stride(point: Point, from: Point, to: Point) -> F64 {
-  (dx, dy, x, y) = (to.x - from.x, to.y - from.y, point.x - from.x, point.y - from.y)
-  part = ((x * dx + y * dy) / (dx * dx + dy * dy + 1e-30)).clamp(0.0, 1.0)
-  (x - part * dx).hypot(y - part * dy)
 }
 
 // Somewhere, the first is about a pixel of the download away from all of the second's line.

@@ -64,10 +64,10 @@ fn orbit_on(track: Track, notch: Notch) -> Orbit {
 // How far a path moves from this notch to the next. Every 10th point is tried against all others.
 fn move_after(track: Track, notch: Notch) -> F64 {
   (a, b) = (orbit_on(track, notch).flight.points, orbit_on(track, notch + 1).flight.points)
-  max(farthest_from(a, b), farthest_from(b, a))
+  max(farthest_from_points(a, b), farthest_from_points(b, a))
 }
 
-fn farthest_from(points: [Point], others: [Point]) -> F64 {
+fn farthest_from_points(points: [Point], others: [Point]) -> F64 {
   var farthest = 0.0
   for i in 0..points.size by 10 {
     gaps = others.map(it => (it.x - points[i].x).powi(2) + (it.y - points[i].y).powi(2))
