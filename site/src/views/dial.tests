@@ -1,7 +1,7 @@
 import test_tabs { BrowserTab, css, open_tab, wait }
-import ../testing/controls { dial, dial_notch }
+import ../testing/controls { dial, dial_notch, scroll_to }
 import ../testing/designs { design_of }
-import ../testing/visit { open_page }
+import ../testing/visit { open_page, phone }
 
 with test_tabs
 
@@ -53,6 +53,21 @@ test "the dial follows a drag, and only a drag" {
   tab.pointer_up()
   tab.point_at(dial, 150.0, 14.0)
   expect dial_notch(tab) == "300"
+}
+
+test "a finger that goes straight up the dial turns it, and doesn't scroll the page" {
+  set_time_limit(240s)
+  tab = open_page(until: :searched, size: phone, has_touch: true)
+  scroll_to(tab, dial, 500.0)
+  box = tab.bounding_box(dial)
+  expect box.y.is_near(500.0, 1.0)
+
+  // These are in the dial's own units, of which it's 300 wide.
+  tab.finger_down(dial, 250.0, 140.0)
+  tab.finger_move(dial, 250.0, 46.0)
+  tab.finger_up()
+  wait(500ms)
+  expect dial_notch(tab) == "225" and tab.bounding_box(dial) == box
 }
 
 test "each layer has an arc over the masses where it closes" {

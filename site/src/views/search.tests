@@ -2,7 +2,7 @@ import test_tabs { css, wait }
 import ../rules/gallery { Batch, Gallery }
 import ../rules/shape { Shape }
 import ../rules/words
-import ../testing/controls { search_between }
+import ../testing/controls { dial_notch, search_between }
 import ../testing/designs { design_of }
 import ../testing/visit { open_page }
 
@@ -45,4 +45,17 @@ test "searching further adds a round, and new masses start the count again" {
   tab.click("Twins")
   wait(1s)
   expect tab.texts(css(".gallery dd"))[0] == "5,600" and tab.is_enabled("Search further")
+}
+
+test "the search waits while the dial turns by itself, and runs once it stops" {
+  set_time_limit(240s)
+  tab = open_page(until: :searched)
+  tab.click("Turn by itself")
+  wait(1s)
+  expect dial_notch(tab) != "100" and tab.is_visible("Waiting for the dial to stop")
+  expect tab.is_disabled("Search further")
+  tab.click("Stop turning")
+  wait(2s)
+  expect not tab.is_visible("Waiting for the dial to stop") and tab.is_enabled("Search further")
+  expect tab.texts(css(".gallery dd"))[0] == "5,600"
 }

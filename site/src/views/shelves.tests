@@ -2,7 +2,7 @@ import test_tabs { BrowserTab, TestColor, css, wait }
 import ../rules/model { fly_slowly }
 import ../rules/samples { Sample }
 import ../testing/controls {
-  card, flower_card, flower_picture, open_shelf, path_count, search_between,
+  card, flower_card, flower_picture, open_shelf, path_count, search_between, text_of,
 }
 import ../testing/designs { design_of }
 import ../testing/visit { open_page }
@@ -124,4 +124,15 @@ test "a card shows its path beside both worlds, and a tiny one has a close-up to
       colors.any(is_ember) and colors.any(is_pearl) and colors.any(is_path)
     })
   }
+}
+
+test "an empty shelf of horseshoes says where to find some" {
+  set_time_limit(240s)
+  tab = open_page(until: :searched)
+  tab.click("Twins")
+  wait(2s)
+  open_shelf(tab, "Horseshoes")
+  expect tab.count(css(".shelf li")) == 0
+  expect text_of(tab, css(".shelf"))
+    == "None were found. Horseshoes need a light Pearl and a slow start, so try Sun & Jupiter, with speeds from 0."
 }

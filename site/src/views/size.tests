@@ -3,7 +3,10 @@ import test_tabs { css, open_tab, wait }
 import ../rules/design { Design }
 import ../testing/controls { path_count, press, text_of, turn_to }
 import ../testing/designs { design_of }
-import ../testing/rows { blue, figures, gold, height_of, part, pink, remove_button, size_remark, size_slider, violet }
+import ../testing/rows {
+  blue, figures, gold, height_of, part, pink, remove_button, size_remark, size_slider, summary,
+  violet,
+}
 import ../testing/visit { open_page, saved_design, store_design }
 
 with test_tabs
@@ -31,6 +34,19 @@ test "each end of a slider says why it's there, and the other layers stay as the
   press(tab, size_slider(pink), "left")
   press(tab, size_slider(pink), "right")
   expect size_remark(tab, pink) == ""
+}
+
+test "Page Up and Page Down move a slider by ten stops" {
+  set_time_limit(240s)
+  tab = open_page(until: :searched)
+  for (key, times, stop, shown) in [
+    ("pageup", 1, "10", "Bean, 1.97 tall, Reset"),
+    ("pagedown", 2, "-10", "Bean, 1.30 tall, Reset"),
+    ("pageup", 1, "0", "Bean, 1.65 tall"),
+  ] {
+    press(tab, size_slider(blue), key, times: times)
+    expect tab.value(size_slider(blue)) == stop and summary(tab, blue) == shown
+  }
 }
 
 test "a stop gives the same path after a reload and a turn of the dial" {

@@ -2,7 +2,9 @@
 import test_tabs { BrowserTab, css, wait }
 import ../testing/controls { card, dial_notch, press, turn_to }
 import ../testing/designs { design_of }
-import ../testing/rows { blue, gold, height_of, picked, pink, remove_button, size_remark, size_slider, summary, violet }
+import ../testing/rows {
+  blue, gold, height_of, picked, pink, remove_button, size_remark, size_slider, summary, violet,
+}
 import ../testing/visit { open_page, saved_design, store_design }
 
 with test_tabs

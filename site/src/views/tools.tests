@@ -1,7 +1,7 @@
 import test_tabs { wait }
 import ../testing/controls { download_file }
 import ../testing/designs { design_of, enlarged }
-import ../testing/visit { open_page }
+import ../testing/visit { open_page, saved_design }
 
 with test_tabs
 
@@ -19,6 +19,17 @@ test "the download is the print at full size, named for its title" {
 
   wait(100ms)
   expect download_file(tab).body == file.body and tab.downloads().size == 2
+}
+
+test "a title keeps its first 48 letters, and a print with none is saved as lace.png" {
+  set_time_limit(240s)
+  tab = open_page(until: :searched)
+  (title, typed) = ("Title of the print", "abcdefghij".repeat(5))
+  tab.type(title, "")
+  for letter in typed.chars { tab.press("{letter}") }
+  expect tab.value(title) == typed.first_bytes(48) and saved_design(tab).title == tab.value(title)
+  tab.type(title, "")
+  expect download_file(tab).name == "lace.png"
 }
 
 test "an empty print can't be downloaded" {

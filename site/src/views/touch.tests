@@ -1,5 +1,7 @@
 import test_tabs { BrowserTab, css, wait }
-import ../testing/controls { scroll_to, search_between, text_of, world_size_shown, world_size_slider }
+import ../testing/controls {
+  scroll_to, search_between, text_of, world_size_shown, world_size_slider,
+}
 import ../testing/designs { design_of }
 import ../testing/rows { blue, part, pink, size_slider }
 import ../testing/visit { open_page, phone }

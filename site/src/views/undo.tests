@@ -25,6 +25,17 @@ test "removing and clearing can be undone" {
   expect layer_names(tab) == ["Ring", "Bean"] and path_count(tab) == 2
 }
 
+test "Undo is on offer for ten seconds" {
+  set_time_limit(240s)
+  tab = open_page(until: :searched)
+  tab.click("Clear")
+  wait(9s)
+  expect tab.is_visible("The print was cleared.") and tab.is_visible("Undo")
+  wait(2s)
+  expect not tab.is_visible("The print was cleared.") and not tab.is_visible("Undo")
+  expect layer_names(tab).is_empty() and path_count(tab) == 0
+}
+
 test "a layer that its card takes out can be put back as it was" {
   set_time_limit(120s)
   tab = open_page(design_of([:four_petals]))

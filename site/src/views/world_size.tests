@@ -1,6 +1,9 @@
 import test_tabs { BrowserTab, TestColor, css, open_tab, wait }
 import ../rules/design { Design }
-import ../testing/controls { download_file, flower_card, flower_picture, path_count, press, search_between, text_of, world_size_shown, world_size_slider }
+import ../testing/controls {
+  download_file, flower_card, flower_picture, path_count, press, search_between, text_of,
+  world_size_shown, world_size_slider,
+}
 import ../testing/designs { design_of, enlarged }
 import ../testing/disks { Disks }
 import ../testing/frame { print_width }
