@@ -37,6 +37,15 @@ test "the blue bean runs from a small ring at Pearl to a large bean at Ember, wi
   expect orbits.all(orbit => (orbit.ember_turns, orbit.pearl_turns) == (0, -1))
 }
 
+// A saved slide names its stop by number. Each stop is worked out from the one before, so the ends
+// show a change in any.
+test "the stops keep their last digits" {
+  set_time_limit(120s)
+  family = family_of(100, Starter.blue.seed())
+  expect family.at(-44).seed.launch == Launch { x: 0.9738553441070708, speed: 0.7090544398320497 }
+  expect family.at(59).seed.launch == Launch { x: 0.0753721181085541, speed: 4.94792940378391 }
+}
+
 test "the pink bean shrinks to a point beyond Ember, and doesn't grow again" {
   set_time_limit(120s)
   family = family_of(100, Starter.pink.seed())

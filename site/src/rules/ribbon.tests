@@ -19,6 +19,14 @@ test "a ribbon of circles is evenly spaced on both sides" {
   for i in 1..5 { expect 0.013 < places[i] - places[i - 1] < 0.019 }
 }
 
+// Each thread is worked out from the one inside it, so the outermost show a change in any.
+test "the threads keep their last digits" {
+  ribbon = weave(Worlds.at(100), Sample.bean.seed(), 15) else panic("a sample closes")
+  expect ribbon.sides[12].seed.launch == Launch { x: 0.6336395770113471, speed: 0.8691237611749545 }
+  expect ribbon.sides[13].seed.launch
+    == Launch { x: 0.46599625375989584, speed: 1.3549639126951762 }
+}
+
 test "a ribbon of one thread is the path alone" {
   expect weave(Worlds.at(100), Sample.bean.seed(), 1)?.thread_count() == 1
 }

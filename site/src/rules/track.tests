@@ -26,6 +26,12 @@ test "at every notch of its track, a path closes, winds as it did, and has hardl
   }
 }
 
+test "a track keeps its last digits" {
+  track = follow(100, Sample.bean.seed()) else panic("a sample closes")
+  expect track.at(0)?.launch == Launch { x: 0.5465547679690926, speed: 1.085502896795166 }
+  expect track.at(300)?.launch == Launch { x: 0.6276390062053896, speed: 1.6097531890189045 }
+}
+
 test "a track ends where the path would hit Ember" {
   track = follow(100, Sample.eight.seed()) else panic("a sample closes")
   expect track.last() < last_notch and track.at(track.last() + 1) is none
