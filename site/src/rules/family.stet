@@ -1,11 +1,11 @@
 // The stops of a Size slider, which are closed paths of one family, in order. They're all worked
 // out from the starting path, so a stop always gives the same path, however the slider got there.
 import ./bearing { Bearing }
-import ./flight { Point }
-import ./nearness { all_within, are_within }
+import ./gaps { Outline, lap_outline, moons_apart, moons_coincide, widest_gap }
+import ./nearness { all_within, leaps }
 import ./orbit { Orbit, Seed, close, world_in_the_way }
 import ./shape { Look, path_length }
-import ./worlds { World, Worlds, length }
+import ./worlds { World, Worlds }
 
 // On each side of the starting path.
 pub const most_stops = 150
@@ -63,7 +63,7 @@ pub fn Family.of(worlds: Worlds, seed: Seed) -> Family? {
 
   start = try close(worlds, seed)
   bearing = Bearing.of(worlds, seed)
-  var passed: List<Outline> = [outline(start)]
+  var passed: List<Outline> = [lap_outline(start)]
   one = walk(start, bearing, edit passed)
   other = walk(start, bearing?.reversed(), edit passed)
   if first_length(worlds, one) >= first_length(worlds, other) {
@@ -98,15 +98,12 @@ fn walk(start: Orbit, bearing: Bearing?, edit passed: List<Outline>) -> Side {
       :stopped(hit) => return Side { stops, hit }
     }
 
-    if not next.orbit.winds_like(walker.orbit) { break }
-    if not are_within(walker.orbit.flight.points, next.orbit.flight.points, largest_move_per_stop) {
-      break
-    }
+    if leaps(walker.orbit, next.orbit, largest_move_per_stop) { break }
 
     // A family that has turned back lands on an earlier stop, or halfway between two at the worst.
-    here = outline(next.orbit)
-    room = 0.6 * shift(outline(walker.orbit), here)
-    if passed.any(earlier => lies_on(earlier, here, room)) { break }
+    here = lap_outline(next.orbit)
+    room = 0.6 * moons_apart(lap_outline(walker.orbit), here)
+    if passed.any(earlier => moons_coincide(earlier, here, room)) { break }
     passed.push(here)
     stops.push(Stop.of(next.orbit))
     walker = next
@@ -120,7 +117,9 @@ data Walker { orbit: Orbit, bearing: Bearing, stride: F64 = 0.005 }
 
 type Progress = arrived(Walker) | stopped(hit: World?)
 
-const spacing = 0.02
+// The widest gap between the paths of two neighboring stops is about this.
+const stop_spacing = 0.02
+
 const most_tries = 100
 const shortest_stride = 1e-7
 
@@ -146,59 +145,17 @@ fn Walker.next_stop(self) -> Progress {
       continue
     }
 
-    gap = gap_between(@orbit, orbit)
+    gap = widest_gap(@orbit, orbit)
     pace = stride / (gap - moved).abs()
-    if gap > 1.2 * spacing {
-      stride = pace * (spacing - moved)
-    } else if gap > 0.8 * spacing {
-      return :arrived(Walker { orbit, bearing: ahead, stride: min(pace * spacing, 2.0 * stride) })
+    if gap > 1.2 * stop_spacing {
+      stride = pace * (stop_spacing - moved)
+    } else if gap > 0.8 * stop_spacing {
+      next_stride = min(pace * stop_spacing, 2.0 * stride)
+      return :arrived(Walker { orbit, bearing: ahead, stride: next_stride })
     } else {
-      (bearing, moved, stride) = (ahead, gap, min(pace * (spacing - gap), 2.0 * stride))
+      (bearing, moved, stride) = (ahead, gap, min(pace * (stop_spacing - gap), 2.0 * stride))
     }
   }
 
   :stopped(hit)
-}
-
-// About how far one path's line is from the other's, where they're farthest apart. A moon that runs
-// ahead along the same line hardly shows, so that counts for little.
-fn gap_between(a: Orbit, b: Orbit) -> F64 {
-  var widest = 0.0
-
-  // The second half of a lap only mirrors the first.
-  for i in 0..=samples / 2 {
-    (here, other) = (place(a, F64(i)), place(b, F64(i)))
-    ahead = place(a, F64(i) + 0.01)
-    (dx, dy) = (other.x - here.x, other.y - here.y)
-    (along_x, along_y) = (ahead.x - here.x, ahead.y - here.y)
-    across = (along_x * dy - along_y * dx).abs() / length(along_x, along_y)
-    widest = max(widest, max(across, 0.15 * length(dx, dy)))
-  }
-
-  widest
-}
-
-const samples = 200
-
-fn place(orbit: Orbit, sample: F64) -> Point {
-  orbit.place_at(orbit.seed.period * sample / F64(samples))
-}
-
-// Where a moon is at even times through its lap.
-type Outline = List<Point>
-
-fn outline(orbit: Orbit) -> Outline { List.filled_by(samples, i => place(orbit, F64(i))) }
-
-fn distance(a: Point, b: Point) -> F64 { length(a.x - b.x, a.y - b.y) }
-
-// How far apart the two moons get.
-fn shift(a: Outline, b: Outline) -> F64 {
-  List.filled_by(samples, i => distance(a[i], b[i])).max() else 0.0
-}
-
-// A path crosses the line at right angles twice a lap, and can be launched from either place.
-fn lies_on(a: Outline, b: Outline, room: F64) -> Bool {
-  [0, samples / 2].any(head_start => every i in 0..samples {
-    distance(a[i], b[(i + head_start) % samples]) < room
-  })
 }

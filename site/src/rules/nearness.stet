@@ -1,6 +1,6 @@
 // Tells whether two paths look nearly the same, wherever along them their moons may be.
 import ./flight { Point }
-import ./orbit { norm }
+import ./orbit { Orbit, norm }
 import ./worlds { length }
 
 // Each of the points is within `reach` of one of the others.
@@ -10,7 +10,12 @@ pub spec fn all_within(points: [Point], others: [Point], reach: F64) -> Bool {
   }
 }
 
-pub fn are_within(a: [Point], b: [Point], reach: F64) -> Bool {
+// The label changes, or some part of either path is over `reach` from all of the other.
+pub fn leaps(from: Orbit, to: Orbit, reach: F64) -> Bool {
+  not (to.winds_like(from) and are_within(from.flight.points, to.flight.points, reach))
+}
+
+fn are_within(a: [Point], b: [Point], reach: F64) -> Bool {
   claim result == (all_within(a, b, reach) and all_within(b, a, reach))
 
   stays_near(a, b, reach) and stays_near(b, a, reach)

@@ -1,9 +1,10 @@
 // A closed path is one of a family, whose members nest like the lines of a fingerprint. A ribbon is
 // a path together with its neighbors, each of which is refined and checked in its own right.
+import ./gaps { lines_coincide, typical_gap }
 import ./orbit { Orbit, Seed, close, misses }
 import ./refine { Directions, directions, nudged, refine }
 import ./shape { Bounds }
-import ./worlds { Worlds, length }
+import ./worlds { Worlds }
 
 pub const most_threads = 15
 pub type ThreadCount = Int where 1 <= it <= most_threads
@@ -35,9 +36,9 @@ pub fn Ribbon.clear_of(self, worlds: Worlds) -> Ribbon? {
   Ribbon { middle: @middle, sides: @sides.filter(thread => thread.world_hit(worlds) is none) }
 }
 
-// The gap between two threads, for a path of size 1. It grows more slowly than the path does, so
-// that small and large ones look well together.
-const spacing = 0.015
+// The typical gap between two threads, for a path of size 1. It grows more slowly than the path
+// does, so that small and large ones look well together.
+const thread_spacing = 0.015
 
 // This adds threads on each side in turn. There are fewer than `count` if the family runs out.
 pub fn weave(worlds: Worlds, seed: Seed, count: ThreadCount) -> Ribbon? {
@@ -49,7 +50,7 @@ pub fn weave(worlds: Worlds, seed: Seed, count: ThreadCount) -> Ribbon? {
   claim if result is some(ribbon) { identical(ribbon.middle.seed, seed) }
 
   middle = try close(worlds, seed)
-  gap = spacing * Bounds.of(middle.flight.points).size().sqrt()
+  gap = thread_spacing * Bounds.of(middle.flight.points).size().sqrt()
   var sides = List<Orbit>()
   var edges = Deque<Edge>()
   for stride in [first_stride, -first_stride] { edges.push_back(Edge { orbit: middle, stride }) }
@@ -59,10 +60,9 @@ pub fn weave(worlds: Worlds, seed: Seed, count: ThreadCount) -> Ribbon? {
     if not are_kin(next.orbit, middle) { continue }
 
     // At its end, a family turns back over the paths that it has been through.
-    room = 0.5 * separation(edge.orbit, next.orbit)
-    if lies_on(middle, next.orbit, room) or sides.any(it => lies_on(it, next.orbit, room)) {
-      continue
-    }
+    room = 0.5 * typical_gap(edge.orbit, next.orbit)
+    if lines_coincide(middle, next.orbit, room) { continue }
+    if sides.any(it => lines_coincide(it, next.orbit, room)) { continue }
 
     sides.push(next.orbit)
     edges.push_back(next)
@@ -72,11 +72,6 @@ pub fn weave(worlds: Worlds, seed: Seed, count: ThreadCount) -> Ribbon? {
 }
 
 fn are_kin(a: Orbit, b: Orbit) -> Bool { a.worlds == b.worlds and a.winds_like(b) }
-
-// A path crosses the line at right angles twice a lap, and can be launched from either place.
-fn lies_on(a: Orbit, b: Orbit, room: F64) -> Bool {
-  separation(a, b) < room or separation(a, b, head_start: 0.5) < room
-}
 
 // The outermost thread on one side, and how far to nudge its launch to get the next.
 data Edge { orbit: Orbit, stride: F64 }
@@ -94,7 +89,7 @@ fn Edge.next(self, gap: F64) -> Edge? {
       continue
     }
 
-    ratio = gap / separation(@orbit, orbit)
+    ratio = gap / typical_gap(@orbit, orbit)
     if 0.85 < ratio < 1.15 { return Edge { orbit, stride: stride * ratio } }
     if 1.0 < ratio < 8.0 { second_best = Edge { orbit, stride } }
     stride *= ratio.clamp(0.1, 20.0)
@@ -107,25 +102,3 @@ fn neighbor(orbit: Orbit, ways: Directions, stride: F64) -> Orbit? {
   guess = Seed { ..orbit.seed, launch: nudged(orbit.seed.launch, ways.level, stride) }
   close(orbit.worlds, try refine(orbit.worlds, guess, ways.steepest, stride.abs()))
 }
-
-// How far apart two threads look. That's mostly the typical distance from one across to the other.
-// A moon that runs ahead along the same line hardly shows, but it's still kept within limits.
-// `head_start` is how much of a lap the second moon has flown when the first sets out.
-fn separation(a: Orbit, b: Orbit, head_start: F64 = 0.0) -> F64 {
-  var across_squared = 0.0, widest = 0.0
-  for i in 0..samples {
-    // The second half of a lap only mirrors the first.
-    part = 0.5 * F64(i) / F64(samples)
-    here = a.place_at(part * a.seed.period)
-    ahead = a.place_at(part * a.seed.period + 0.001)
-    other = b.place_at((part + head_start) * b.seed.period)
-    (dx, dy) = (other.x - here.x, other.y - here.y)
-    (along_x, along_y) = (ahead.x - here.x, ahead.y - here.y)
-    across_squared += ((along_x * dy - along_y * dx) / length(along_x, along_y)).powi(2)
-    widest = max(widest, length(dx, dy))
-  }
-
-  max((across_squared / F64(samples)).sqrt(), 0.15 * widest)
-}
-
-const samples = 100

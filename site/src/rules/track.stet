@@ -1,10 +1,11 @@
 // Follows a closed path as the mass dial turns. At each step, its launch is changed as little as
 // will close it again. The whole track is worked out from the notch where the path was found, so a
 // notch always gives the same path, however the dial got there.
-import ./nearness { all_within, are_within }
+import ./gaps { half_lap_outline, moons_apart }
+import ./nearness { all_within, leaps }
 import ./orbit { Orbit, Seed, close }
 import ./refine { directions, nudged, refine }
-import ./worlds { Notch, Worlds, last_notch, length }
+import ./worlds { Notch, Worlds, last_notch }
 
 // `seeds` has the launch for each notch from `first` on.
 pub type Track { pub readonly first: Notch, pub readonly seeds: List<Seed> }
@@ -53,11 +54,6 @@ pub fn follow(home: Notch, seed: Seed) -> Track? {
 // that looks like a leap.
 const largest_move_per_notch = 0.2
 
-fn leaps(from: Orbit, to: Orbit) -> Bool {
-  not (to.winds_like(from)
-    and are_within(from.flight.points, to.flight.points, largest_move_per_notch))
-}
-
 // The seeds for one notch after another, beginning with `home`, until the path hits a world, won't
 // close, leaps or can't be found.
 fn walk(start: Orbit, home: Notch, direction: Int) -> List<Seed> {
@@ -74,7 +70,7 @@ fn walk(start: Orbit, home: Notch, direction: Int) -> List<Seed> {
     )
 
     next = walker.walk_to(Worlds.at(notch)) else break
-    if leaps(walker.orbit, next.orbit) { break }
+    if leaps(walker.orbit, next.orbit, largest_move_per_notch) { break }
     seeds.push(next.orbit.seed)
     walker = next
   }
@@ -102,7 +98,7 @@ const most_tries = 100
 // be a hair apart.
 const largest_correction = 0.004
 const largest_change_of_period = 0.02
-const largest_shift = 0.1
+const largest_moon_move = 0.1
 
 // Takes one step if it can, and otherwise more and shorter ones.
 fn Walker.walk_to(self, worlds: Worlds) -> Walker? {
@@ -141,21 +137,7 @@ fn Walker.step_to(self, worlds: Worlds) -> Walker? {
   seed = try refine(worlds, guess, nudge, largest_correction)
   if (seed.period / from.period - 1.0).abs() > largest_change_of_period { return none }
   orbit = try close(worlds, seed)
-  if shift(@orbit, orbit) > largest_shift { return none }
+  moon_move = moons_apart(half_lap_outline(@orbit), half_lap_outline(orbit))
+  if moon_move > largest_moon_move { return none }
   Walker { orbit, rate: nudge.amount(from.launch, seed.launch) / change }
 }
-
-// How far apart two moons get, when each is the same part of the way through its lap.
-fn shift(a: Orbit, b: Orbit) -> F64 {
-  var widest = 0.0
-  for i in 0..=shift_samples {
-    // The second half of a lap only mirrors the first.
-    part = 0.5 * F64(i) / F64(shift_samples)
-    (here, there) = (a.place_at(part * a.seed.period), b.place_at(part * b.seed.period))
-    widest = max(widest, length(there.x - here.x, there.y - here.y))
-  }
-
-  widest
-}
-
-const shift_samples = 100

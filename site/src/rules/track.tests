@@ -120,7 +120,8 @@ test "a step that needs a large correction is taken as shorter ones" {
 
   // It's only the correction that's too large.
   there = walker.walk_to(Worlds.at(140))?.orbit else panic("the ring goes on")
-  expect shift(walker.orbit, there) < 0.05 and there.seed.period.is_near(Sample.ring.period, 0.019)
+  expect moons_apart(half_lap_outline(walker.orbit), half_lap_outline(there)) < 0.05
+  expect there.seed.period.is_near(Sample.ring.period, 0.019)
 }
 
 test "a path that's too small for its moves to count doesn't leap in its period" {
@@ -138,8 +139,9 @@ test "a change of shape is a leap, even with the same label" {
   near = Walker { orbit: ring }.walk_to(Worlds.at(101))?.orbit else panic("the ring goes on")
   bean = close(Worlds.at(100), seed_of(-0.575, -0.9885470954338244, 6.22513595411155))
     else panic("it's in the starter")
-  expect not leaps(ring, near)
-  expect bean.winds_like(Sample.horseshoe.orbit()) and leaps(bean, Sample.horseshoe.orbit())
+  expect not leaps(ring, near, largest_move_per_notch)
+  expect bean.winds_like(Sample.horseshoe.orbit())
+  expect leaps(bean, Sample.horseshoe.orbit(), largest_move_per_notch)
 }
 
 test "a path gets through a tight spot where it needs very short steps" {
@@ -168,7 +170,7 @@ fn creeps_on(track: Track, from: Int, direction: Int) -> Bool {
         walker.step_to(Worlds(start.worlds.share + change * F64(step) / 256.0)) else return false
     }
 
-    if leaps(start, walker.orbit) { return false }
+    if leaps(start, walker.orbit, largest_move_per_notch) { return false }
   }
 
   true
