@@ -1,10 +1,11 @@
 import json
-import ./orbit { Orbit, close }
+import ./orbit { Orbit }
 import ./samples { Sample }
 import ./search { Speeds, search_spot }
+import ./starter { starter_design, starter_layers }
 import ./worlds { Worlds }
 
-fn origin(notch: Notch) -> Origin { Origin { notch, seed: Sample.bean.seed() } }
+fn origin(notch: Notch) -> PathId { PathId { notch, seed: Sample.bean.seed() } }
 
 test "each new layer gets an ink of its own, until the print is full" {
   var design = Design.blank(100)
@@ -21,20 +22,12 @@ test "each new layer gets an ink of its own, until the print is full" {
 }
 
 test "restyling changes just the one layer" {
-  var design = Design.starter()
+  var design = starter_design()
   before = copy design.layers
   design.restyle(before[1].origin, :mint, 2)
   design.restyle(origin(5), :lime, 1)
   restyled = Layer { ..before[1], ink: :mint, threads: 2 }
   expect design.layers == [before[0], restyled, before[2], before[3]]
-}
-
-test "the starter's paths still close after they've been saved and read back" {
-  design = json.decode<Design>(json.encode(Design.starter()))
-  expect design == Design.starter() and design.layers.size == starter_layers.size
-  for layer in design.layers {
-    expect close(Worlds.at(design.notch), layer.origin.seed) is not none
-  }
 }
 
 test "an intricate path begins with fewer threads" {
@@ -73,9 +66,9 @@ test "a print knows its paths from all others, whichever speeds they're found wi
     seconds = search_spot(Worlds.at(notch), spot, Speeds { slowest: 5, fastest: 165 }).orbits
     for first in firsts {
       var design = Design.blank(notch)
-      expect design.add(Layer { ..starter_layers[0], origin: Origin { notch, seed: first.seed } })
+      expect design.add(Layer { ..starter_layers[0], origin: PathId { notch, seed: first.seed } })
       for second in seconds {
-        found = Origin { notch, seed: second.seed }
+        found = PathId { notch, seed: second.seed }
         is_same = fly_together(first, second)
         if is_same { same_count += 1 }
         expect (design.layer(found) is not none) == is_same
@@ -89,80 +82,6 @@ test "a print knows its paths from all others, whichever speeds they're found wi
   expect same_count >= 20
 }
 
-// Moves a layer's slider by this many stops, at a notch, as the page does.
-fn slid(layer: Layer, notch: Notch, count: Int) -> Layer {
-  track = follow(layer.path().notch, layer.path().seed)
-  from = layer.setting_at(notch, track) else panic("it's drawn there")
-  family = Family.of(Worlds.at(notch), from.start.seed) else panic("it closes")
-  Layer { ..layer, slide: layer.slide_to(Setting { ..from, stop: from.stop + count }, family) }
-}
-
-fn saved_and_read(layer: Layer) -> Layer {
-  json.decode<Design>(json.encode(Design { title: "", notch: 100, layers: [layer] })).layers[0]
-}
-
-test "a stop gives the same path by any route, and stop 0 is the path that was picked" {
-  set_time_limit(120s)
-  blue = starter_layers[2]
-  five = slid(blue, 100, 5)
-  expect five.path() != blue.path() and five.path().notch == 100
-  expect slid(saved_and_read(slid(blue, 100, -20)), 100, 25) == five
-  expect slid(saved_and_read(five), 100, -5) == blue
-}
-
-test "sliding at other masses starts from the path that's shown there" {
-  set_time_limit(120s)
-  five = slid(starter_layers[2], 100, 5)
-  shown = follow(100, five.path().seed)?.at(300) else panic("it goes this far")
-  expect slid(five, 300, 0) == five
-  expect slid(five, 300, 2).slide?.setting.start == Origin { notch: 300, seed: shown }
-}
-
-test "the last two slides can be undone in turn, and no more are saved" {
-  set_time_limit(120s)
-  var layers: List<Layer> = [starter_layers[2]]
-  for notch in [200, 300, 250, 150] {
-    layers.push(saved_and_read(slid(layers[layers.size - 1], notch, 1)))
-  }
-
-  expect slid(slid(layers[2], 300, -1), 200, -1) == layers[0]
-  once_undone = slid(layers[4], 150, -1)
-  twice_undone = slid(once_undone, 250, -1)
-  expect once_undone.path() == layers[3].path() and twice_undone.path() == layers[2].path()
-  expect twice_undone.slide?.before.size == 0
-}
-
-test "a slide that was saved without what came before it doesn't leap at stop 0" {
-  set_time_limit(120s)
-  blue = starter_layers[2]
-  notch: Notch = each(100, 300)
-  slide = slid(if notch == 100 { blue } else { slid(blue, 100, 5) }, notch, 1).slide
-    else panic("it's slid")
-  back = slid(Layer { ..blue, slide: Slide { ..slide, before: [] } }, notch, -1)
-  expect back.path() == slide.setting.start and (back.slide is none) == (notch == 100)
-}
-
-test "a layer has no slider where it's lost, or hasn't been followed to" {
-  eight = Layer { ..starter_layers[0], origin: Origin { notch: 100, seed: Sample.eight.seed() } }
-  expect eight.setting_at(300, follow(100, Sample.eight.seed())) is none
-  expect eight.setting_at(101, none) is none
-  expect eight.setting_at(100, none) == Setting { start: eight.origin, stop: 0 }
-}
-
-test "a slid layer is still known by its pick, and is put back as slid" {
-  blue = starter_layers[2]
-  small = slid(blue, 100, -40)
-  expect small.slide?.name == "Ring" and (small.ink, small.threads) == (blue.ink, blue.threads)
-
-  var design = Design.starter()
-  design.set_slide(blue.origin, small.slide)
-  expect design.layers == [starter_layers[0], starter_layers[1], small, starter_layers[3]]
-  expect design.layer(blue.origin) == small and design.layer(small.path()) is none
-
-  var picked_again = Design.starter()
-  expect picked_again.put(small) and picked_again == design
-}
-
 test "a design that was saved before there were slides opens as it did" {
   design = json.decode<Design>(
     `{"title":"Old","notch":120,"layers":[{"origin":{"notch":100,"seed":{"launch":`
@@ -173,7 +92,7 @@ test "a design that was saved before there were slides opens as it did" {
 }
 
 test "World size is saved with the design, and a design that has none opens at 1×" {
-  var design = Design.starter()
+  var design = starter_design()
   expect design.world_size == 4
   design.world_size = each(5, 16)
   expect json.decode<Design>(json.encode(design)) == design

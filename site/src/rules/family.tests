@@ -1,16 +1,16 @@
-import ./design { Design }
 import ./flight { Launch }
 import ./model { expect_true_to_its_label, fly_slowly }
 import ./samples { Sample }
 import ./search { Speeds, search_spot }
 import ./shape { Bounds }
+import ./starter { starter_layers }
 import ./strides { distance_to_stride }
 import ./track { follow }
 
 // The layers of a first visit's print.
 type Starter = gold | violet | blue | pink
 
-fn Starter.seed(self) -> Seed { Design.starter().layers[Int(self)].origin.seed }
+fn Starter.seed(self) -> Seed { starter_layers[Int(self)].origin.seed }
 
 fn family_of(notch: Int, seed: Seed) -> Family {
   Family.of(Worlds.at(notch), seed) else panic("it closes")

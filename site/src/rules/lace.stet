@@ -1,12 +1,12 @@
 // The paths of a print, all woven for one setting of the dial.
-import ./design { Origin }
 import ./orbit { Seed, close }
+import ./path_id { PathId }
 import ./ribbon { Ribbon, ThreadCount, all_miss, weave }
 import ./shape { Bounds, Look }
 import ./worlds { Notch, Worlds }
 
 // A layer to weave, with its launch for the notch in question.
-pub data Order { origin: Origin, seed: Seed, threads: ThreadCount }
+pub data Order { origin: PathId, seed: Seed, threads: ThreadCount }
 
 // `look` is the middle thread's, and `bounds` holds them all.
 pub type Strand {
@@ -83,7 +83,7 @@ pub fn Lace.clear_of(self, worlds: Worlds) -> Lace {
   Lace { notch: @notch, strands: @strands.filter_map(it => Frozen.of(try it.clear_of(worlds))) }
 }
 
-pub fn Lace.strand(self, origin: Origin) -> Frozen<Strand>? {
+pub fn Lace.strand(self, origin: PathId) -> Frozen<Strand>? {
   claim (result is none) == every strand in @strands { strand.order.origin != origin }
   claim if result is some(strand) { strand.order.origin == origin }
 

@@ -1,7 +1,7 @@
 import ./samples { Sample }
 
 fn order(sample: Sample) -> Order {
-  Order { origin: Origin { notch: 100, seed: sample.seed() }, seed: sample.seed(), threads: 5 }
+  Order { origin: PathId { notch: 100, seed: sample.seed() }, seed: sample.seed(), threads: 5 }
 }
 
 fn strand(sample: Sample) -> Frozen<Strand> {

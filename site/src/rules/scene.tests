@@ -1,14 +1,14 @@
-import ./design { Design }
 import ./lace { Order, Strand }
 import ./model { fly_slowly }
 import ./orbit { Orbit }
+import ./starter { starter_layers }
 import ./track { follow }
 import ./worlds { Notch, last_notch }
 
 // A first visit's lace, with the dial turned to this notch.
 fn starter_at(notch: Notch) -> Lace {
   var lace = Lace(notch)
-  for layer in Design.starter().layers {
+  for layer in starter_layers {
     seed = follow(100, layer.origin.seed)?.at(notch) else continue
     order = Order { origin: layer.origin, seed, threads: layer.threads }
     lace.add(Frozen.of(Strand.weave(notch, order) else panic("it closes")))

@@ -2,8 +2,9 @@
 import worker
 import ./knob
 import ./studio
-import ../rules/design { Layer, Origin, Setting }
 import ../rules/family { Family }
+import ../rules/layer { Layer, Setting }
+import ../rules/path_id { PathId }
 import ../rules/worlds { Notch, Worlds }
 
 // Each family, by the key of its starting path. It's none for a saved launch that doesn't close.
@@ -26,12 +27,12 @@ pub fn stop_of(layer: Layer) -> Int {
 
 // A slider can be moved before its stops are known, which they never are while the dial turns by
 // itself. The layer then follows as soon as they are.
-pub fn slide(origin: Origin, stop: Int) {
+pub fn slide(origin: PathId, stop: Int) {
   knob.stop_sweep()
   @wishes[origin.key()] = stop
 }
 
-pub fn reset(origin: Origin) {
+pub fn reset(origin: PathId) {
   _ = @wishes.swap_remove(origin.key())
   studio.set_slide(origin, none)
 }
@@ -43,7 +44,7 @@ pub fn wish_of(layer: Layer) -> Wish? {
   Wish { notch: studio.notch, stop: try @wishes.get(layer.origin.key()) }
 }
 
-pub fn restore_wish(origin: Origin, wish: Wish?) {
+pub fn restore_wish(origin: PathId, wish: Wish?) {
   _ = @wishes.swap_remove(origin.key())
   if wish is some(it) and it.notch == studio.notch { @wishes[origin.key()] = it.stop }
 }
@@ -116,6 +117,6 @@ const rest_before_work = 200ms
 
 // Besides the stops that are in use, she's likely to come back to those where the layer was picked,
 // and where it was last slid.
-fn starts_to_keep(layer: Layer) -> List<Origin> {
+fn starts_to_keep(layer: Layer) -> List<PathId> {
   [setting_of(layer)?.start, some(layer.origin), layer.slide?.setting.start].filter_map(it => it)
 }

@@ -3,15 +3,19 @@ import storage
 import worker
 import widgets/toasts
 import ./sizer { Wish }
-import ../rules/design { Design, Ink, Layer, Origin, Slide, most_layers }
+import ../rules/design { most_layers }
+import ../rules/ink { Ink }
 import ../rules/lace { Lace, Order, Strand }
+import ../rules/layer { Layer, Slide }
+import ../rules/path_id { PathId }
 import ../rules/ribbon { ThreadCount }
 import ../rules/scene { Scene }
 import ../rules/shape { Look }
+import ../rules/starter { starter_design }
 import ../rules/track { Track, follow }
 import ../rules/worlds { Notch, WorldSize }
 
-live saved = storage.slot("design", Design.starter())
+live saved = storage.slot("design", starter_design())
 
 pub live design = @saved.value
 
@@ -46,7 +50,7 @@ pub fn set_title(to: Str) { @saved.change(it => it.title = to) }
 pub fn set_world_size(to: WorldSize) { @saved.change(it => it.world_size = to) }
 
 // Puts a path in the print, or takes it out if it's there.
-pub fn toggle_layer(origin: Origin, look: Look) {
+pub fn toggle_layer(origin: PathId, look: Look) {
   if copy @design.layer(origin) is some(layer) {
     return remove_layers([layer], "{name_of(layer)} was removed.")
   }
@@ -89,11 +93,11 @@ fn put_back(removed: List<Removed>) {
   }
 }
 
-pub fn restyle(origin: Origin, ink: Ink, threads: ThreadCount) {
+pub fn restyle(origin: PathId, ink: Ink, threads: ThreadCount) {
   @saved.change(it => it.restyle(origin, ink, threads))
 }
 
-pub fn set_slide(origin: Origin, slide: Slide?) { @saved.change(it => it.set_slide(origin, slide)) }
+pub fn set_slide(origin: PathId, slide: Slide?) { @saved.change(it => it.set_slide(origin, slide)) }
 
 // A path can change its shape as it's slid or as the dial turns, and its name follows.
 pub fn name_of(layer: Layer) -> Text {
@@ -132,7 +136,7 @@ task keep_following {
   }
 }
 
-fn follow_path(path: Origin) {
+fn follow_path(path: PathId) {
   found = await worker.run(() => follow(path.notch, path.seed)) else return lose_workers()
   @tracks[path.key()] = found
 }

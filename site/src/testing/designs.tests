@@ -1,6 +1,8 @@
 // Designs for a page test to begin with.
-import ../rules/design { Design, Layer, Origin, Setting }
+import ../rules/design { Design }
 import ../rules/family { Family }
+import ../rules/layer { Layer, Setting }
+import ../rules/path_id { PathId }
 import ../rules/samples { Sample }
 import ../rules/worlds { Worlds }
 
@@ -9,7 +11,7 @@ import ../rules/worlds { Worlds }
 pub fn design_of(samples: [Sample], notch: Int = 100) -> Design {
   var design = Design.blank(notch)
   for sample in samples {
-    layer = design.new_layer(Origin { notch: 100, seed: sample.seed() }, sample.look())
+    layer = design.new_layer(PathId { notch: 100, seed: sample.seed() }, sample.look())
     _ = design.add(Layer { ..layer, threads: 1 })
   }
 

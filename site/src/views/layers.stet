@@ -2,8 +2,9 @@
 import icons { Icon }
 import widgets/menus
 import ./size { Size }
-import ../rules/design { Ink, Layer }
+import ../rules/ink { Ink }
 import ../rules/lace { Strand }
+import ../rules/layer { Layer }
 import ../rules/orbit { tolerance }
 import ../rules/ribbon { most_threads }
 import ../rules/words

@@ -1,5 +1,5 @@
 import test_tabs { css, open_tab, wait }
-import ../rules/design { Origin }
+import ../rules/path_id { PathId }
 import ../rules/samples { Sample }
 import ../testing/controls { dial_notch, path_count }
 import ../testing/designs { design_of, slid_to_left_end }
@@ -52,7 +52,7 @@ test "a layer that's lost at these masses says so, and leads back to where it cl
 test "a saved launch that doesn't close is never drawn" {
   var design = design_of([:ring], notch: 99)
   _ = design.add(
-    design.new_layer(Origin { notch: 99, seed: Sample.bean.seed() }, Sample.bean.look())
+    design.new_layer(PathId { notch: 99, seed: Sample.bean.seed() }, Sample.bean.look())
   )
   tab = open_page(design)
   expect path_count(tab) == 1 and tab.is_visible("This saved path doesn't close.")

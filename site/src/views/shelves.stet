@@ -3,8 +3,8 @@ import browser
 import icons { Icon }
 import widgets/tabs
 import ../paint/thumbnail
-import ../rules/design { Origin }
 import ../rules/gallery { Find }
+import ../rules/path_id { PathId }
 import ../rules/shape { Shape }
 import ../rules/words
 import ../state/finder
@@ -50,8 +50,8 @@ pub view Shelves() {
   </section>
 }
 
-fn origin_of(at: Int) -> Origin {
-  Origin { notch: finder.gallery.notch, seed: finder.gallery.finds[at].orbit.seed }
+fn origin_of(at: Int) -> PathId {
+  PathId { notch: finder.gallery.notch, seed: finder.gallery.finds[at].orbit.seed }
 }
 
 fn why_empty(shape: Shape) -> Str {
@@ -98,7 +98,7 @@ task keep_in_place {
   @held = none
 }
 
-view Card(find: Frozen<Find>, origin: Origin) {
+view Card(find: Frozen<Find>, origin: PathId) {
   live layer = studio.design.layer(origin)
 
   <button

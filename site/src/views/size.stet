@@ -1,7 +1,7 @@
 // A layer's Size slider, which moves it along its family.
-import ../rules/design { Layer }
 import ../rules/family { most_stops }
 import ../rules/lace { Strand }
+import ../rules/layer { Layer }
 import ../rules/words
 import ../state/sizer
 

@@ -1,6 +1,6 @@
 // Moving a layer along its family. See also size_back.tests and size_waiting.tests.
 import test_tabs { css, open_tab, wait }
-import ../rules/design { Design }
+import ../rules/starter { starter_design }
 import ../testing/controls { path_count, press, text_of, turn_to }
 import ../testing/designs { design_of }
 import ../testing/rows {
@@ -13,7 +13,7 @@ with test_tabs
 
 test "each end of a slider says why it's there, and the other layers stay as they were" {
   set_time_limit(240s)
-  tab = open_page(Design.starter(), until: :sized)
+  tab = open_page(starter_design(), until: :sized)
   others = [gold, violet, pink].map(row => figures(tab, row))
   expect height_of(tab, blue) == 1.65 and size_remark(tab, blue) == ""
   press(tab, size_slider(blue), "end")
@@ -51,7 +51,7 @@ test "Page Up and Page Down move a slider by ten stops" {
 
 test "a stop gives the same path after a reload and a turn of the dial" {
   set_time_limit(240s)
-  tab = open_page(Design.starter(), until: :sized)
+  tab = open_page(starter_design(), until: :sized)
   at_first = figures(tab, blue)
   press(tab, size_slider(blue), "right", times: 5)
   slid = figures(tab, blue)
@@ -63,12 +63,12 @@ test "a stop gives the same path after a reload and a turn of the dial" {
   press(tab, size_slider(blue), "left", times: 5)
   expect figures(tab, blue) == at_first and at_first[0] == "1.091"
   expect text_of(tab, part(blue, ".count")) == "13 threads"
-    and saved_design(tab) == Design.starter()
+    and saved_design(tab) == starter_design()
 }
 
 test "a slid layer that's lost has no slider, but keeps its new name and its Reset" {
   set_time_limit(240s)
-  tab = open_page(Design.starter(), until: :sized)
+  tab = open_page(starter_design(), until: :sized)
   expect height_of(tab, gold) == 1.14
   press(tab, size_slider(gold), "home")
   press(tab, size_slider(violet), "end")
@@ -84,7 +84,7 @@ test "a slid layer that's lost has no slider, but keeps its new name and its Res
 
 test "a layer that's slid at other masses is as she left it when she comes back" {
   set_time_limit(240s)
-  tab = open_page(Design.starter(), until: :sized)
+  tab = open_page(starter_design(), until: :sized)
   turn_to(tab, "Twins")
   expect tab.name_of(css("#print")).ends_with("equal twins")
   expect text_of(tab, part(blue, "b")) == "Ring" and height_of(tab, blue) == 0.81

@@ -1,6 +1,6 @@
 // Sliding a Size back to stop 0, which undoes the slide.
 import test_tabs { css, wait }
-import ../rules/design { Design }
+import ../rules/starter { starter_design }
 import ../testing/controls { arcs, card, download_file, path_count, press, turn_to }
 import ../testing/designs { design_of }
 import ../testing/rows { blue, figures, gold, height_of, picked, size_slider, summary }
@@ -10,7 +10,7 @@ with test_tabs
 
 test "trying a Size at other masses and putting it back gives the print that she had" {
   set_time_limit(240s)
-  tab = open_page(Design.starter(), until: :sized)
+  tab = open_page(starter_design(), until: :sized)
   before = (download_file(tab).body, arcs(tab))
   turn_to(tab, "Twins")
   expect height_of(tab, gold) == 0.83
@@ -41,7 +41,7 @@ test "a flower that's slid away and back at other masses doesn't come back as a 
 
 test "undoing a slide at other masses keeps the slide before it, which can be undone in turn" {
   set_time_limit(240s)
-  tab = open_page(Design.starter(), until: :sized)
+  tab = open_page(starter_design(), until: :sized)
   press(tab, size_slider(blue), "right", times: 5)
   turn_to(tab, "Twins")
   for key in ["right", "left"] { press(tab, size_slider(blue), key) }

@@ -1,6 +1,8 @@
 // Removing layers, by their buttons, their cards or Clear, and putting them back.
 import test_tabs { css, wait }
-import ../rules/design { Design, Layer, Origin, most_layers }
+import ../rules/design { Design, most_layers }
+import ../rules/layer { Layer }
+import ../rules/path_id { PathId }
 import ../rules/samples { Sample }
 import ../testing/controls { card, flower_card, open_shelf, path_count, search_between }
 import ../testing/designs { design_of, slid_to_left_end }
@@ -96,7 +98,7 @@ test "an Undo that finds the print full can be tried again once there's room" {
 fn design_with(first_notch: Int, count: Int) -> Design {
   var design = Design.blank(100)
   for notch in first_notch..first_notch + count {
-    origin = Origin { notch, seed: Sample.bean.seed() }
+    origin = PathId { notch, seed: Sample.bean.seed() }
     _ = design.add(Layer { origin, name: "Bean {notch}", ink: :mint, threads: 1 + notch % 15 })
   }
 

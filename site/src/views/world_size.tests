@@ -1,5 +1,5 @@
 import test_tabs { BrowserTab, TestColor, css, open_tab, wait }
-import ../rules/design { Design }
+import ../rules/starter { starter_design }
 import ../testing/controls {
   download_file, flower_card, flower_picture, path_count, press, search_between, text_of,
   world_size_shown, world_size_slider,
@@ -55,11 +55,11 @@ test "it runs from 1× to 4× by quarters, and says how many paths don't fit" {
 
 test "a layer says how many threads miss an enlarged world, or which world its bright one would hit" {
   set_time_limit(120s)
-  tab = open_page(enlarged(Design.starter(), 12))
+  tab = open_page(enlarged(starter_design(), 12))
   expect tab.texts(css(".layer .more")) == ["5 of 9 fit", "6 of 11 fit", "13 threads", "9 threads"]
   expect path_count(tab) == 33 and tab.count(css(".resting")) == 0
 
-  store_design(tab, enlarged(Design.starter(), 16))
+  store_design(tab, enlarged(starter_design(), 16))
   wait(100ms)
   hit = "At 4× it would hit Ember."
   expect tab.texts(css(".layer .more")) == [hit, hit, "13 threads", "9 threads"]
@@ -99,7 +99,7 @@ test "moving World size and putting it back gives exactly the print that she had
   press(tab, world_size_slider, "home")
   press(tab, world_size_slider, "right", times: steps)
   is_same = (pixel_rows(tab), download_file(tab).body, tab.texts(css(".layer .more"))) == before
-  expect is_same and saved_design(tab) == enlarged(Design.starter(), 4 + steps)
+  expect is_same and saved_design(tab) == enlarged(starter_design(), 4 + steps)
 }
 
 // Leaves just the beans of a first print, at 4×.
