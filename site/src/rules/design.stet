@@ -2,10 +2,11 @@
 // is read back is flown and checked again before it's drawn.
 import json { Json }
 import ./ink { Ink }
-import ./layer { Layer, Slide }
+import ./layer { Layer }
 import ./path_id { PathId }
 import ./ribbon { ThreadCount }
 import ./shape { Look }
+import ./slide { Slide }
 import ./worlds { Notch, WorldSize, own_size }
 
 pub const most_layers = 8

@@ -4,27 +4,15 @@ import ./ink { Ink }
 import ./orbit { Seed }
 import ./path_id { PathId }
 import ./ribbon { ThreadCount }
+import ./slide { Before, Setting, Slide }
 import ./track { Track, follow }
 import ./worlds { Notch }
-
-// Where a Size slider stands: the path that its stops are worked out from, and the stop's number.
-pub data Setting { start: PathId, stop: Int }
-
-// The stop's own launch and name are kept too, so that a layer needn't wait for its slider.
-// `before` is what the layer had before it was slid at these masses, and what it had before that.
-// It's empty if that's no longer known.
-pub data Slide { setting: Setting, seed: Seed, name: Text, before: List<Earlier> = [] }
-
-pub type Earlier = unslid | slid(setting: Setting, seed: Seed, name: Text)
 
 // `origin` and `name` are those of the path that was picked, wherever it has been slid to.
 pub data Layer { origin: PathId, name: Text, ink: Ink, threads: ThreadCount, slide: Slide? = none }
 
 // The path that the layer follows the dial from.
-pub fn Layer.path(self) -> PathId {
-  slide = @slide else return @origin
-  PathId { notch: slide.setting.start.notch, seed: slide.seed }
-}
+pub fn Layer.path(self) -> PathId { @slide?.path() else @origin }
 
 // The launch of its bright thread. `track` is that of its path, if that has been followed yet.
 pub fn Layer.seed_at(self, notch: Notch, track: Track?) -> Seed? {
@@ -34,25 +22,14 @@ pub fn Layer.seed_at(self, notch: Notch, track: Track?) -> Seed? {
 // Where the layer was last slid, its slider is as she left it. At other masses, that starts afresh
 // from the path that's shown.
 pub fn Layer.setting_at(self, notch: Notch, track: Track?) -> Setting? {
-  if @slide is some(slide) and slide.setting.start.notch == notch { return slide.setting }
+  if @slide is some(slide) and slide.notch() == notch { return slide.setting }
   Setting { start: PathId { notch, seed: try @seed_at(notch, track) }, stop: 0 }
 }
 
-// The `before` of a slide at these masses. It has at most two items, so that the saved design
-// doesn't keep growing.
-fn Layer.before_sliding_at(self, notch: Notch) -> List<Earlier> {
-  slide = @slide else return [:unslid]
-  if slide.setting.start.notch == notch { return slide.before }
-  latest = Earlier.slid(slide.setting, slide.seed, slide.name)
-  if slide.before.first() is some(older) { [latest, older] } else { [latest] }
-}
-
-// The slide that a layer is left with when one with this `before` is undone.
-fn undone(before: [Earlier]) -> Slide? {
-  require not before.is_empty()
-
-  :slid(setting, seed, name) = before[0] else return none
-  Slide { setting, seed, name, before: before[1..] }
+// All the moves of a slider at one notch are one slide, so they share what came before it.
+fn Layer.before_sliding_at(self, notch: Notch) -> Before {
+  slide = @slide else return :unslid
+  if slide.notch() == notch { slide.before } else { slide.remembered() }
 }
 
 // `family` has the stops for the setting's start. Stop 0 undoes the slide. It wouldn't do to follow
@@ -61,17 +38,29 @@ pub fn Layer.slide_to(self, setting: Setting, family: Family) -> Slide? {
   require family.first() <= setting.stop <= family.last()
 
   before = @before_sliding_at(setting.start.notch)
-  if setting.stop == 0 and not before.is_empty() { return undone(before) }
-  if setting == (Setting { start: @origin, stop: 0 }) { return none }
+  if setting.stop == 0 {
+    match before {
+      :unslid => return none
+      :slid(earlier) => return earlier
+
+      // With nothing to go back to, it stays slid. But if this is the very path that was picked,
+      // Reset would have nothing to do, so the slide goes.
+      :forgotten => if setting.start == @origin { return none }
+    }
+  }
+
   stop = family.at(setting.stop)
   Slide { setting, seed: stop.seed, name: stop.name, before }
 }
 
 // The path that undoing its slide would return it to, if that's for other masses.
 pub fn Layer.earlier_path(self) -> PathId? {
-  before = (try @slide).before
-  if before.is_empty() { return none }
-  path = Layer { ..self, slide: undone(before) }.path()
+  path = match (try @slide).before {
+    :unslid => @origin
+    :slid(earlier) => earlier.path()
+    :forgotten => return none
+  }
+
   if path.notch == @path().notch { none } else { path }
 }
 
@@ -80,7 +69,7 @@ pub fn Layer.earlier_path(self) -> PathId? {
 // again. A slide that's undone is left to `slides_back`.
 pub proof fn stays_as_slid(layer: Layer, setting: Setting, family: Family, track: Track?) {
   require family.first() <= setting.stop <= family.last()
-  require setting.stop != 0 or layer.before_sliding_at(setting.start.notch).is_empty()
+  require setting.stop != 0 or layer.before_sliding_at(setting.start.notch) is :forgotten
 
   spec slid = Layer { ..layer, slide: layer.slide_to(setting, family) }
   spec notch = setting.start.notch

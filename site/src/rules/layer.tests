@@ -46,7 +46,7 @@ test "the last two slides can be undone in turn, and no more are saved" {
   once_undone = slid(layers[4], 150, -1)
   twice_undone = slid(once_undone, 250, -1)
   expect once_undone.path() == layers[3].path() and twice_undone.path() == layers[2].path()
-  expect twice_undone.slide?.before.size == 0
+  expect twice_undone.slide?.before is some(:forgotten)
 }
 
 test "a slide that was saved without what came before it doesn't leap at stop 0" {
@@ -55,7 +55,7 @@ test "a slide that was saved without what came before it doesn't leap at stop 0"
   notch: Notch = each(100, 300)
   slide = slid(if notch == 100 { blue } else { slid(blue, 100, 5) }, notch, 1).slide
     else panic("it's slid")
-  back = slid(Layer { ..blue, slide: Slide { ..slide, before: [] } }, notch, -1)
+  back = slid(Layer { ..blue, slide: Slide { ..slide, before: :forgotten } }, notch, -1)
   expect back.path() == slide.setting.start and (back.slide is none) == (notch == 100)
 }
 

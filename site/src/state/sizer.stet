@@ -3,8 +3,9 @@ import worker
 import ./knob
 import ./studio
 import ../rules/family { Family }
-import ../rules/layer { Layer, Setting }
+import ../rules/layer { Layer }
 import ../rules/path_id { PathId }
+import ../rules/slide { Setting }
 import ../rules/worlds { Notch, Worlds }
 
 // Each family, by the key of its starting path. It's none for a saved launch that doesn't close.

@@ -6,11 +6,12 @@ import ./sizer { Wish }
 import ../rules/design { most_layers }
 import ../rules/ink { Ink }
 import ../rules/lace { Lace, Order, Strand }
-import ../rules/layer { Layer, Slide }
+import ../rules/layer { Layer }
 import ../rules/path_id { PathId }
 import ../rules/ribbon { ThreadCount }
 import ../rules/scene { Scene }
 import ../rules/shape { Look }
+import ../rules/slide { Slide }
 import ../rules/starter { starter_design }
 import ../rules/track { Track, follow }
 import ../rules/worlds { Notch, WorldSize }

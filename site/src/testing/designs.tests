@@ -1,9 +1,10 @@
 // Designs for a page test to begin with.
 import ../rules/design { Design }
 import ../rules/family { Family }
-import ../rules/layer { Layer, Setting }
+import ../rules/layer { Layer }
 import ../rules/path_id { PathId }
 import ../rules/samples { Sample }
+import ../rules/slide { Setting }
 import ../rules/worlds { Worlds }
 
 // A design with one thread of each sample. Unless it's told otherwise, the dial is where they were
