@@ -1,7 +1,8 @@
 import site
 import widgets/toasts
 import ./rules/design { Design }
-import ./state/studio
+import ./state/picker
+import ./state/workers
 import ./views/about { About }
 import ./views/dial { Masses }
 import ./views/layers { Layers }
@@ -15,7 +16,7 @@ import ./views/touch
 const config = site.Config { base: "./", wasm: ["site/src/rules/flight", "site/src/rules/scout"] }
 
 // A layer is only ever removed where Undo is offered.
-claim never uses Design.remove except [studio.remove_layers]
+claim never uses Design.remove except [picker.remove_layers]
 
 view Page() {
   <main class="dark studio" on.mount={touch.guard_sliders()}>
@@ -26,7 +27,7 @@ view Page() {
         "paths. Turn the dial, pick your favorites, and layer them into a print."
       </p>
       <About/>
-      if studio.has_lost_workers {
+      if workers.are_lost {
         <p class="alert danger" role="alert">
           "Part of the page didn't load. Reload it to try again."
         </p>

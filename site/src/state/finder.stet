@@ -3,6 +3,7 @@ import storage
 import worker
 import ./knob
 import ./studio
+import ./workers
 import ../rules/gallery { Batch, Gallery }
 import ../rules/search { Speeds }
 
@@ -34,7 +35,7 @@ pub fn search_further() {
 }
 
 task search {
-  run while not knob.is_sweeping and not studio.has_lost_workers
+  run while not knob.is_sweeping and not workers.are_lost
   restart on studio.notch, @speeds
 
   if @is_stale {
@@ -55,6 +56,6 @@ task search {
 fn search_spot(spot: Size) -> Batch? {
   (notch, range) = (studio.notch, @speeds)
   batch = await worker.run(() => Batch.from_spot(notch, spot, range))
-  if batch is none { studio.lose_workers() }
+  if batch is none { workers.lose() }
   batch
 }

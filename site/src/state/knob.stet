@@ -1,5 +1,6 @@
 // The mass dial, which can be turned by hand or left to turn by itself.
 import ./studio
+import ./weaver
 import ../rules/worlds { last_notch }
 
 pub var is_sweeping = false
@@ -21,7 +22,7 @@ task sweep {
 
   loop {
     await sleep(50ms)
-    await until studio.is_up_to_date
+    await until weaver.is_up_to_date
     _ = await Window.next_frame()
     if studio.notch == last_notch { @direction = -1 }
     if studio.notch == 0 { @direction = 1 }

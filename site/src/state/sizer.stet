@@ -2,6 +2,8 @@
 import worker
 import ./knob
 import ./studio
+import ./tracker
+import ./workers
 import ../rules/family { Family }
 import ../rules/layer { Layer }
 import ../rules/path_id { PathId }
@@ -14,7 +16,7 @@ var families = Map<Text, Family?>()
 // Where a slider was moved to before its stops were known, by the key of its layer's origin.
 var wishes = Map<Text, Int>()
 
-fn setting_of(layer: Layer) -> Setting? { layer.setting_at(studio.notch, studio.track_of(layer)) }
+fn setting_of(layer: Layer) -> Setting? { layer.setting_at(studio.notch, tracker.track_of(layer)) }
 
 pub fn family_of(layer: Layer) -> Family? { try @families.get((try setting_of(layer)).start.key()) }
 
@@ -53,7 +55,8 @@ pub fn restore_wish(origin: PathId, wish: Wish?) {
 // Stop 0 may undo a slide, and the layer would vanish if its earlier path had no track yet.
 fn can_follow(layer: Layer) -> Bool {
   wish = @wishes.get(layer.origin.key()) else return false
-  family_of(layer) is not none and (wish != 0 or studio.can_undo_slide(layer))
+  if family_of(layer) is none { return false }
+  wish != 0 or layer.earlier_path() is not some(path) or tracker.is_followed(path)
 }
 
 // Nothing else moves a layer to its slider's stop, so it doesn't matter what arrives last.
@@ -98,7 +101,7 @@ live next_start = studio.design.layers
 
 // This takes one family at a time, to leave the other workers free for weaving.
 task work_out_stops {
-  run while not knob.is_sweeping and not studio.has_lost_workers
+  run while not knob.is_sweeping and not workers.are_lost
   restart on studio.notch
 
   await sleep(rest_before_work)
@@ -106,7 +109,7 @@ task work_out_stops {
     await until @next_start is not none
     start = copy @next_start else continue
     family = await worker.run(() => Family.of(Worlds.at(start.notch), start.seed))
-      else return studio.lose_workers()
+      else return workers.lose()
     keys = studio.design.layers.flat_map(layer => starts_to_keep(layer)).map(it => it.key())
     @families.retain((key, _) => keys.has(key))
     @families[start.key()] = family

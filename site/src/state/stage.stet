@@ -1,5 +1,5 @@
 // What's shown over the print, and isn't part of it.
-import ./studio
+import ./weaver
 import ../rules/gallery { Find }
 import ../rules/lace { Strand }
 
@@ -20,7 +20,7 @@ pub fn time_in_lap(strand: Strand) -> F64 {
 
 fn move_moons(time: F64) {
   @laps =
-    Map.of(studio.lace.strands, strand => (strand.order.origin.key(), lap_after(strand, time)))
+    Map.of(weaver.lace.strands, strand => (strand.order.origin.key(), lap_after(strand, time)))
 }
 
 fn lap_after(strand: Strand, time: F64) -> F64 {

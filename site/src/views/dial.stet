@@ -6,6 +6,7 @@ import ../rules/words
 import ../rules/worlds { Landmark, last_notch }
 import ../state/knob
 import ../state/studio
+import ../state/tracker
 
 const width = 300.0
 const middle_x = 150.0
@@ -111,7 +112,7 @@ view Dial() {
     <path class="rim" d={arc(0, last_notch, rim)}/>
     <path class="ticks" d={ticks()}/>
     for i, layer in studio.design.layers key layer.origin.key() {
-      if studio.track_of(layer) is some(track) {
+      if tracker.track_of(layer) is some(track) {
         <path
           class="span"
           d={arc(track.first, track.last(), rim - 16.0 - 4.5 * F64(i))}

@@ -9,8 +9,11 @@ import ../rules/orbit { tolerance }
 import ../rules/ribbon { most_threads }
 import ../rules/words
 import ../state/knob
+import ../state/picker
 import ../state/sizer
 import ../state/studio
+import ../state/tracker
+import ../state/weaver
 
 pub view Layers() {
   live layers = studio.design.layers
@@ -21,7 +24,7 @@ pub view Layers() {
       <button
         class="ghost small"
         disabled={@layers.is_empty()}
-        on.click={studio.remove_layers(@layers, "The print was cleared.")}
+        on.click={picker.remove_layers(@layers, "The print was cleared.")}
       >
         "Clear"
       </button>
@@ -36,9 +39,9 @@ pub view Layers() {
 }
 
 view Row(layer: Layer) {
-  live strand = studio.lace.strand(layer.origin)
-  live drawn = studio.scene.lace.strand(layer.origin)
-  live name = studio.name_of(layer)
+  live strand = weaver.lace.strand(layer.origin)
+  live drawn = weaver.scene.lace.strand(layer.origin)
+  live name = weaver.name_of(layer)
 
   <li class="layer" class.resting={@drawn is none} style.--ink={layer.ink.color}>
     <InkPicker layer={layer} name={@name}/>
@@ -53,7 +56,7 @@ view Row(layer: Layer) {
     <button
       class="ghost icon small"
       aria-label="Remove {@name}"
-      on.click={studio.remove_layers([layer], "{@name} was removed.")}
+      on.click={picker.remove_layers([layer], "{@name} was removed.")}
     >
       <Icon name={icons.x}/>
     </button>
@@ -105,11 +108,11 @@ view InkPicker(layer: Layer, name: Str) {
 
 // Says why a layer isn't in the print just now.
 view Absence(layer: Layer) {
-  live hit = studio.lace.strand(layer.origin)?.ribbon.middle.world_hit(studio.scene.worlds())
+  live hit = weaver.lace.strand(layer.origin)?.ribbon.middle.world_hit(weaver.scene.worlds())
 
   if @hit is some(world) {
     <small>"At {words.world_size(studio.world_size)} it would hit {world.title}."</small>
-  } else if studio.track_of(layer) is some(track) and track.at(studio.notch) is none {
+  } else if tracker.track_of(layer) is some(track) and track.at(studio.notch) is none {
     nearest = studio.notch.clamp(track.first, track.last())
     <small>
       "Lost at these masses. "
@@ -117,7 +120,7 @@ view Absence(layer: Layer) {
         "Turn to {words.ratio(nearest)}"
       </button>
     </small>
-  } else if studio.is_followed(layer) and studio.track_of(layer) is none {
+  } else if tracker.is_followed(layer.path()) and tracker.track_of(layer) is none {
     <small>"This saved path doesn't close."</small>
   } else {
     <small>"Weaving…"</small>

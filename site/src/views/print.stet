@@ -7,6 +7,7 @@ import ../rules/words
 import ../rules/worlds { Worlds }
 import ../state/stage
 import ../state/studio
+import ../state/weaver
 
 pub view Print() {
   var pixels_wide = 0.0
@@ -21,18 +22,18 @@ pub view Print() {
 
   task repaint {
     run while @pixels_wide > 0.0
-    restart on @pixels_wide, studio.design.title, @inks, studio.lace_version, studio.world_size
+    restart on @pixels_wide, studio.design.title, @inks, weaver.lace_version, studio.world_size
 
     await next_draw()
     canvas = document.element("canvas#print")
-    poster.paint(canvas, @pixels_wide, studio.design, studio.scene)
+    poster.paint(canvas, @pixels_wide, studio.design, weaver.scene)
   }
 
   task repaint_overlay {
     run while @pixels_wide > 0.0
     restart on @pixels_wide,
       studio.design.layers,
-      studio.lace_version,
+      weaver.lace_version,
       studio.world_size,
       stage.has_moons,
       stage.laps,
@@ -71,23 +72,23 @@ pub view Print() {
 fn paint_overlay(canvas: HTMLCanvasElement, pixels_wide: F64) {
   pen = prepare(canvas, pixels_wide, pixels_wide * poster.height / poster.width, poster.width)
     else return
-  camera = poster.camera_for(studio.scene)
+  camera = poster.camera_for(weaver.scene)
 
   // The gallery may still hold paths for the masses that the dial has just left, and it has some
   // that would hit an enlarged world.
   if stage.glimpsed is some(find)
-      and find.orbit.worlds == Worlds.at(studio.lace.notch)
-      and find.orbit.world_hit(studio.scene.worlds()) is none {
+      and find.orbit.worlds == Worlds.at(weaver.lace.notch)
+      and find.orbit.world_hit(weaver.scene.worlds()) is none {
     moons.paint_glimpse(pen, camera, find.orbit)
   }
 
   if not stage.has_moons { return }
-  for it in poster.inked(studio.design, studio.scene.lace) {
+  for it in poster.inked(studio.design, weaver.scene.lace) {
     moons.paint_moon(pen, camera, it.strand.ribbon.middle, it.color, stage.time_in_lap(it.strand))
   }
 }
 
 fn description() -> Text {
-  count = studio.scene.lace.thread_count()
-  "A print of {count.with_noun("closed path", "closed paths")}. {words.masses(studio.lace.notch)}"
+  count = weaver.scene.lace.thread_count()
+  "A print of {count.with_noun("closed path", "closed paths")}. {words.masses(weaver.lace.notch)}"
 }

@@ -8,8 +8,10 @@ import ../rules/path_id { PathId }
 import ../rules/shape { Shape }
 import ../rules/words
 import ../state/finder
+import ../state/picker
 import ../state/stage
 import ../state/studio
+import ../state/weaver
 
 pub view Shelves() {
   var shape = Shape.petals
@@ -81,7 +83,7 @@ fn hold(card: browser.Element) {
 // cards. A new row grows again once its path is woven. Each time, this scrolls the card back.
 task keep_in_place {
   run while @held is not none
-  restart on studio.design.layers.size, studio.lace_version, studio.is_complete
+  restart on studio.design.layers.size, weaver.lace_version, weaver.is_complete
 
   await next_draw()
   if @held is some(card) and card.is_connected {
@@ -89,7 +91,7 @@ task keep_in_place {
   }
 
   // Meanwhile she may scroll it somewhere else, or go back up to the layers.
-  while not studio.is_complete {
+  while not weaver.is_complete {
     @held_top = top_of(@held else break)
     if @held_top > F64(window.inner_height) { break }
     await Window.wait_for(["scroll"])
@@ -110,7 +112,7 @@ view Card(find: Frozen<Find>, origin: PathId) {
     on.click={
       stage.glimpse(none)
       if browser.event_of(event.handle)?.target_element?.closest("li") is some(it) { hold(it) }
-      studio.toggle_layer(origin, find.look)
+      picker.toggle_layer(origin, find.look)
     }
     on.pointerenter={if not event.touch and @layer is none { stage.glimpse(find) }}
     on.pointerleave={stage.glimpse(none)}

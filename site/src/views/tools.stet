@@ -7,6 +7,8 @@ import ../paint/poster
 import ../rules/words
 import ../state/stage
 import ../state/studio
+import ../state/weaver
+import ../state/workers
 
 // That's 8 by 10 inches, at 300 to the inch.
 const download_width = 2400.0
@@ -40,8 +42,8 @@ action download() {
   claim before poster.paint(_, _, chosen, shown) { not poster.inked(chosen, shown.lace).is_empty() }
 
   // A layer that was picked a moment ago belongs in the file too.
-  await until studio.is_complete or studio.has_lost_workers
-  (design, scene) = (studio.design, studio.scene)
+  await until weaver.is_complete or workers.are_lost
+  (design, scene) = (studio.design, weaver.scene)
 
   // Every layer may be lost at these masses, or left out at this World size.
   if poster.inked(design, scene.lace).is_empty() {

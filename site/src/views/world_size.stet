@@ -2,12 +2,13 @@
 import ../rules/words
 import ../rules/worlds { largest_size, own_size, times }
 import ../state/studio
+import ../state/weaver
 
 pub view WorldSize() {
   live setting = words.world_size(studio.world_size)
 
   // On a phone the layers are out of sight, so this too says why the lace has thinned.
-  live left_out = studio.lace.thread_count() - studio.scene.lace.thread_count()
+  live left_out = weaver.lace.thread_count() - weaver.scene.lace.thread_count()
   live note = if @left_out == 0 {
     ""
   } else {
