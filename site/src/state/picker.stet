@@ -19,7 +19,7 @@ pub fn toggle_layer(origin: PathId, look: Look) {
   }
 }
 
-// A layer as she left it.
+// A layer as she left it, with any move of its slider that was still waiting.
 data Removed { layer: Layer, wish: Wish? }
 
 pub action remove_layers(layers: List<Layer>, notice: Text) {
@@ -36,7 +36,7 @@ fn put_back(removed: List<Removed>) {
   var left_out = List<Removed>()
   for it in removed {
     if studio.put_layer(it.layer) and copy studio.design.layer(it.layer.origin) is some(layer) {
-      sizer.restore_wish(layer.origin, it.wish)
+      sizer.set_wish(layer.origin, it.wish)
     } else {
       left_out.push(it)
     }

@@ -1,4 +1,11 @@
-// The layers' Size sliders. Their stops are worked out whenever the dial comes to rest.
+// The layers' Size sliders. Their stops are only worked out once the dial has come to rest, and a
+// slider can be moved before that. So every move goes through these steps, in this file's order:
+//
+// 1. `slide` keeps it as a Wish, which the slider shows at once.
+// 2. `work_out_stops` finds the layer's stops, if they aren't known yet.
+// 3. `grant_wishes` puts the slide in the design, from which the weaver makes the print.
+//
+// A wish that's still waiting ends with Reset, a turn of the dial, or its layer's removal.
 import worker
 import ./knob
 import ./studio
@@ -10,11 +17,51 @@ import ../rules/path_id { PathId }
 import ../rules/slide { Setting }
 import ../rules/worlds { Notch, Worlds }
 
+// Where a slider was moved to, and the notch that the dial was at.
+pub data Wish { notch: Notch, stop: Int }
+
+// By the key of the layer's origin.
+var wishes = Map<Text, Wish>()
+
+pub fn wish_of(layer: Layer) -> Wish? { @wishes.get(layer.origin.key()) }
+
+// Replaces the layer's wish. Undo uses this too, to bring one back with its layer.
+pub fn set_wish(origin: PathId, wish: Wish?) {
+  if wish is some(it) and is_current(origin.key(), it) {
+    @wishes[origin.key()] = it
+  } else {
+    _ = @wishes.swap_remove(origin.key())
+  }
+}
+
+// The stops are never known while the dial turns by itself, so this stops it.
+pub fn slide(origin: PathId, stop: Int) {
+  knob.stop_sweep()
+  set_wish(origin, Wish { notch: studio.notch, stop })
+}
+
+pub fn reset(origin: PathId) {
+  set_wish(origin, none)
+  studio.set_slide(origin, none)
+}
+
+// The stop that the layer's slider shows.
+pub fn stop_of(layer: Layer) -> Int { wish_of(layer)?.stop else setting_of(layer)?.stop else 0 }
+
+live layer_keys = studio.design.layers.map(layer => layer.origin.key())
+
+// A stop's number means nothing at other masses. And a path that's picked again starts afresh,
+// whichever tab removed it.
+fn is_current(key: Str, wish: Wish) -> Bool { wish.notch == studio.notch and @layer_keys.has(key) }
+
+task forget_stale_wishes {
+  restart on studio.notch, @layer_keys
+
+  @wishes.retain((key, wish) => is_current(key, wish))
+}
+
 // Each family, by the key of its starting path. It's none for a saved launch that doesn't close.
 var families = Map<Text, Family?>()
-
-// Where a slider was moved to before its stops were known, by the key of its layer's origin.
-var wishes = Map<Text, Int>()
 
 fn setting_of(layer: Layer) -> Setting? { layer.setting_at(studio.notch, tracker.track_of(layer)) }
 
@@ -24,78 +71,10 @@ pub fn is_worked_out(layer: Layer) -> Bool {
   setting_of(layer) is some(setting) and @families.has(setting.start.key())
 }
 
-pub fn stop_of(layer: Layer) -> Int {
-  @wishes.get(layer.origin.key()) else setting_of(layer)?.stop else 0
-}
-
-// A slider can be moved before its stops are known, which they never are while the dial turns by
-// itself. The layer then follows as soon as they are.
-pub fn slide(origin: PathId, stop: Int) {
-  knob.stop_sweep()
-  @wishes[origin.key()] = stop
-}
-
-pub fn reset(origin: PathId) {
-  _ = @wishes.swap_remove(origin.key())
-  studio.set_slide(origin, none)
-}
-
-// A layer that's removed takes its wish along, so that Undo can bring both back.
-pub data Wish { notch: Notch, stop: Int }
-
-pub fn wish_of(layer: Layer) -> Wish? {
-  Wish { notch: studio.notch, stop: try @wishes.get(layer.origin.key()) }
-}
-
-pub fn restore_wish(origin: PathId, wish: Wish?) {
-  _ = @wishes.swap_remove(origin.key())
-  if wish is some(it) and it.notch == studio.notch { @wishes[origin.key()] = it.stop }
-}
-
-// Stop 0 may undo a slide, and the layer would vanish if its earlier path had no track yet.
-fn can_follow(layer: Layer) -> Bool {
-  wish = @wishes.get(layer.origin.key()) else return false
-  if family_of(layer) is none { return false }
-  wish != 0 or layer.earlier_path() is not some(path) or tracker.is_followed(path)
-}
-
-// Nothing else moves a layer to its slider's stop, so it doesn't matter what arrives last.
-task grant_wishes {
-  loop {
-    await until studio.design.layers.any(layer => can_follow(layer))
-    for layer in studio.design.layers.filter(layer => can_follow(layer)) { grant_wish(layer) }
-  }
-}
-
-fn grant_wish(layer: Layer) {
-  wish = @wishes.swap_remove(layer.origin.key()) else return
-  from = setting_of(layer) else return
-  family = family_of(layer) else return
-  to = Setting { ..from, stop: wish.clamp(family.first(), family.last()) }
-  if to != from { studio.set_slide(layer.origin, layer.slide_to(to, family)) }
-}
-
-live layer_keys = studio.design.layers.map(layer => layer.origin.key())
-
-// A path that's picked again starts afresh, whichever tab removed it.
-task forget_removed {
-  restart on @layer_keys
-
-  keys = copy @layer_keys
-  @wishes.retain((key, _) => keys.has(key))
-}
-
-// A stop's number means nothing at other masses.
-task forget_wishes {
-  restart on studio.notch
-
-  @wishes.clear()
-}
-
 // A slider that has been moved comes first, and then the shortest lap, which is the quickest.
 live next_start = studio.design.layers
   .filter(layer => not is_worked_out(layer))
-  .sorted_by(layer => (not @wishes.has(layer.origin.key()), layer.path().seed.period))
+  .sorted_by(layer => (wish_of(layer) is none, layer.path().seed.period))
   .filter_map(layer => setting_of(layer)?.start)
   .first()
 
@@ -123,4 +102,30 @@ const rest_before_work = 200ms
 // and where it was last slid.
 fn starts_to_keep(layer: Layer) -> List<PathId> {
   [setting_of(layer)?.start, some(layer.origin), layer.slide?.setting.start].filter_map(it => it)
+}
+
+// Nothing else moves a layer to its slider's stop, so it doesn't matter what arrives last.
+task grant_wishes {
+  loop {
+    await until studio.design.layers.any(layer => can_grant_wish(layer))
+    for layer in studio.design.layers.filter(layer => can_grant_wish(layer)) { grant_wish(layer) }
+  }
+}
+
+fn can_grant_wish(layer: Layer) -> Bool {
+  wish = wish_of(layer) else return false
+  if family_of(layer) is none { return false }
+
+  // Stop 0 may undo a slide, and the layer would vanish if its earlier path had no track yet.
+  if wish.stop == 0 and layer.earlier_path() is some(path) { return tracker.is_followed(path) }
+  true
+}
+
+fn grant_wish(layer: Layer) {
+  wish = copy wish_of(layer) else return
+  set_wish(layer.origin, none)
+  from = setting_of(layer) else return
+  family = family_of(layer) else return
+  to = Setting { ..from, stop: wish.stop.clamp(family.first(), family.last()) }
+  if to != from { studio.set_slide(layer.origin, layer.slide_to(to, family)) }
 }
