@@ -1,4 +1,3 @@
-// A card that's pressed stays where it is on the screen.
 import test_tabs { BrowserTab, css, wait }
 import ../testing/controls { card, path_count, scroll_to, search_between }
 import ../testing/designs { design_of }

@@ -2,6 +2,7 @@
 import browser
 import icons { Icon }
 import widgets/tabs
+import ./pinning { pin }
 import ../paint/thumbnail
 import ../rules/gallery { Find }
 import ../rules/path_id { PathId }
@@ -11,7 +12,6 @@ import ../state/finder
 import ../state/picker
 import ../state/stage
 import ../state/studio
-import ../state/weaver
 
 pub view Shelves() {
   var shape = Shape.petals
@@ -68,38 +68,6 @@ fn why_empty(shape: Shape) -> Str {
 // A card that was clicked has the focus too, and gets it again when the window does.
 fn is_keyboard_on_a_card() -> Bool { document.query_selector(".shelf :focus-visible") is not none }
 
-// The card that she has just pressed, and how far down the screen it belongs.
-var held: browser.Element? = none
-var held_top = 0.0
-
-fn top_of(card: browser.Element) -> F64 { card.get_bounding_client_rect().top }
-
-fn hold(card: browser.Element) {
-  @held = card
-  @held_top = top_of(card)
-}
-
-// In a narrow window the layers are above the gallery, so a row that comes or goes would move the
-// cards. A new row grows again once its path is woven. Each time, this scrolls the card back.
-task keep_in_place {
-  run while @held is not none
-  restart on studio.design.layers.size, weaver.lace_version, weaver.is_complete
-
-  await next_draw()
-  if @held is some(card) and card.is_connected {
-    window.scroll_by(top: top_of(card) - @held_top, behavior: :instant)
-  }
-
-  // Meanwhile she may scroll it somewhere else, or go back up to the layers.
-  while not weaver.is_complete {
-    @held_top = top_of(@held else break)
-    if @held_top > F64(window.inner_height) { break }
-    await Window.wait_for(["scroll"])
-  }
-
-  @held = none
-}
-
 view Card(find: Frozen<Find>, origin: PathId) {
   live layer = studio.design.layer(origin)
 
@@ -111,7 +79,7 @@ view Card(find: Frozen<Find>, origin: PathId) {
     style.--ink={@layer?.ink.color}
     on.click={
       stage.glimpse(none)
-      if browser.event_of(event.handle)?.target_element?.closest("li") is some(it) { hold(it) }
+      if browser.event_of(event.handle)?.target_element?.closest("li") is some(it) { pin(it) }
       picker.toggle_layer(origin, find.look)
     }
     on.pointerenter={if not event.touch and @layer is none { stage.glimpse(find) }}

@@ -17,7 +17,11 @@ data Hold {
 // By the number of the finger.
 var holds = Map<Int, Hold>()
 
-// The page glides on after a swipe, and a finger that lands then is only there to catch it.
+// The page glides on after a swipe, and a finger that lands then is only there to catch it. So
+// this follows the latest swipe.
+// - `over`: the page has come to rest, or another finger has landed since.
+// - `begun`: the browser has taken the fingers over, but the page hasn't moved, and may not.
+// - `moving`: the page has moved, and hasn't yet come to rest.
 type Scroll = over | begun | moving
 
 var scroll = Scroll.over
