@@ -13,7 +13,10 @@
   --cream: #f3ecdd;
   --ember: #ff9d42;
   --pearl: #a9d4ff;
+  --slider-height: 1.6rem;
 }
+
+@media (pointer: coarse) { :root { --slider-height: 2.2rem; } }
 
 body { background: var(--night); }
 

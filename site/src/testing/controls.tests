@@ -50,7 +50,7 @@ pub const flower_picture = css("[aria-label='{flower_card}'] canvas")
 
 pub const world_size_slider = css(".world-size input")
 
-pub fn world_size_shown(tab: BrowserTab) -> Text { text_of(tab, css(".world-size .setting")) }
+pub fn world_size_shown(tab: BrowserTab) -> Text { text_of(tab, css(".world-size .reading")) }
 
 // How many paths the print says that it has.
 pub fn path_count(tab: BrowserTab) -> Int {

@@ -18,12 +18,12 @@ pub fn remove_button(row: Int) -> Text { part(row, "[aria-label^=Remove]") }
 pub fn size_remark(tab: BrowserTab, row: Int) -> Text { text_of(tab, part(row, ".remark")) }
 
 pub fn height_of(tab: BrowserTab, row: Int) -> F64 {
-  text_of(tab, part(row, ".height span")).cut(' ').0.to_float() else panic("it has no height")
+  text_of(tab, part(row, ".reading")).cut(' ').0.to_float() else panic("it has no height")
 }
 
 // A row's name and height, and its Reset if it has one.
 pub fn summary(tab: BrowserTab, row: Int) -> Text {
-  text_of(tab, part(row, ":is(b, .height span, .reset)"))
+  text_of(tab, part(row, ":is(b, .reading, .reset)"))
 }
 
 pub fn figures(tab: BrowserTab, row: Int) -> List<Text> {

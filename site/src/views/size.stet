@@ -1,4 +1,5 @@
 // A layer's Size slider, which moves it along its family.
+import ./captioned_slider { CaptionedSlider }
 import ../rules/family { most_stops }
 import ../rules/lace { Strand }
 import ../rules/layer { Layer }
@@ -9,8 +10,7 @@ pub view Size(layer: Layer, strand: Frozen<Strand>, name: Str) {
   live family = sizer.family_of(layer)
   live stop = sizer.stop_of(layer)
   live is_busy = not sizer.is_worked_out(layer)
-  live height = words.height(strand.look.bounds)
-  live note = if @family is some(family) {
+  live remark = if @family is some(family) {
     words.slider_end(family, @stop)
   } else if @is_busy {
     "Finding sizes…"
@@ -47,12 +47,11 @@ pub view Size(layer: Layer, strand: Frozen<Strand>, name: Str) {
   }
 
   <div class="size" class.busy={@is_busy}>
-    <small class="height">"Size " <span>{@height}</span></small>
-    <small class="remark">{@note}</small>
-    <input
-      type="range"
+    <CaptionedSlider
+      caption="Size"
+      reading={words.height(strand.look.bounds)}
+      remark={@remark}
       aria-label="Size of {name}"
-      aria-valuetext={if @note.is_empty() { @height } else { "{@height}. {@note}" }}
       min={@first}
       max={@last}
       value={@stop.clamp(@first, @last)}

@@ -34,7 +34,7 @@ test "a swipe up the page that starts on a slider only scrolls" {
     top = tab.bounding_box(slider).y
     swipe(tab, slider, 0.8, 0.0, -200.0)
     expect tab.bounding_box(slider).y < top - 150.0
-    expect text_of(tab, part(blue, ".height span")) == "1.81 tall"
+    expect text_of(tab, part(blue, ".reading")) == "1.81 tall"
     expect text_of(tab, part(pink, ".count")) == "9 threads" and world_size_shown(tab) == "1×"
     expect text_of(tab, css("output")) == "0.00 to 2.00"
     expect tab.is_visible("201 different shapes")
@@ -42,7 +42,7 @@ test "a swipe up the page that starts on a slider only scrolls" {
 
   tab.reload()
   wait(100ms)
-  expect text_of(tab, part(blue, ".height span")) == "1.81 tall"
+  expect text_of(tab, part(blue, ".reading")) == "1.81 tall"
 }
 
 test "a sideways drag or a tap sets a slider" {
@@ -50,7 +50,7 @@ test "a sideways drag or a tap sets a slider" {
   tab = open_page(until: :searched, size: phone, has_touch: true)
   scroll_to(tab, size_slider(blue), 600.0)
   swipe(tab, size_slider(blue), 0.43, -130.0, 0.0)
-  expect text_of(tab, part(blue, ":is(b, .height span, .remark)"))
+  expect text_of(tab, part(blue, ":is(b, .reading, .remark)"))
     == "Ring, 0.05 tall, It would hit Pearl"
   scroll_to(tab, world_size_slider, 600.0)
   swipe(tab, world_size_slider, 0.99, 0.0, 0.0)

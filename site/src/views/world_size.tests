@@ -114,7 +114,7 @@ test "at 4× the beans are as they were, and the worlds follow the dial" {
   keep_beans_at_largest(tab)
   expect world_size_shown(tab) == "4×" and world_size_remark(tab) == ""
   Disks.on_screen(tab).expect_radii(0.279, 0.064)
-  expect tab.texts(css(".layer .height span")) == ["1.65 tall", "1.59 tall"]
+  expect tab.texts(css(".layer .reading")) == ["1.65 tall", "1.59 tall"]
   expect tab.texts(css(".layer .count")) == ["13 threads", "9 threads"]
   for (landmark, ember, pearl) in [("Sun & Jupiter", 0.280, 0.028), ("Twins", 0.222, 0.222)] {
     click_and_wait(tab, landmark)
@@ -167,7 +167,7 @@ test "a design that was saved before there was a World size opens at 1×, with i
   tab.reload()
   wait(1s)
   expect world_size_shown(tab) == "1×" and tab.value("Size of Bean") == "5"
-  expect tab.texts(css(".layer .height span")) == ["1.81 tall"] and path_count(tab) == 13
+  expect tab.texts(css(".layer .reading")) == ["1.81 tall"] and path_count(tab) == 13
 }
 
 test "the setting stays as she picks, slides, removes and puts back, and cards don't change" {
