@@ -1,2 +1,2 @@
 .world-size { flex: none; width: var(--world-size-width); }
-.world-size :global(small) { line-height: 1rem; }
+.world-size :global(small) { line-height: var(--caption-height); }
