@@ -3,6 +3,7 @@
 import browser
 import ./brush { Pen, fill_circle, fill_glow, trace_orbit }
 import ./camera { Camera }
+import ./poster
 import ../rules/orbit { Orbit }
 
 // A trail shows where the moon has been for this long.
@@ -35,7 +36,7 @@ pub fn paint_glimpse(pen: Pen, camera: Camera, orbit: Orbit) {
   // A large path is cut off above the caption.
   pen.save()
   pen.begin_path()
-  pen.rect(0, 0, 1000, 980)
+  pen.rect(0, 0, poster.width, poster.caption_top)
   pen.clip()
   trace_orbit(pen, camera, orbit)
   for (width, color) in [(7.0, "#04050eb0"), (2.2, "#ffffffe0")] {

@@ -14,6 +14,9 @@ import ../rules/worlds { World, Worlds }
 pub const width = 1000.0
 pub const height = 1250.0
 
+// The caption begins this far down. No star or glimpse is painted over it.
+pub const caption_top = 980.0
+
 const serif = `"Iowan Old Style", "Palatino Linotype", Palatino, Georgia, "Liberation Serif", serif`
 const sans = `system-ui, "Liberation Sans", sans-serif`
 
@@ -136,7 +139,7 @@ fn paint_sky(pen: Pen, camera: Camera, worlds: Worlds) {
   var stars = random.new(7)
   for _ in 0..260 {
     (radius, angle, light) = (760.0 * stars.float().sqrt(), tau * stars.float(), stars.float())
-    if camera.y(0.0) + radius * angle.sin() > 980.0 { continue }
+    if camera.y(0.0) + radius * angle.sin() > caption_top { continue }
     pen.stroke_style = "rgb(190 205 255 / {0.05 + 0.3 * light.powi(4)})"
     pen.line_width = 0.7 + 0.6 * light
     pen.begin_path()

@@ -3,7 +3,7 @@ import ./orbit { Seed, close }
 import ./path_id { PathId }
 import ./ribbon { Ribbon, ThreadCount, all_miss, weave }
 import ./shape { Bounds, Look }
-import ./worlds { Notch, Worlds }
+import ./worlds { Notch, World, Worlds }
 
 // A layer to weave, with its launch for the notch in question.
 pub data Order { origin: PathId, seed: Seed, threads: ThreadCount }
@@ -92,10 +92,22 @@ pub fn Lace.strand(self, origin: PathId) -> Frozen<Strand>? {
 
 pub fn Lace.thread_count(self) -> Int { @strands.sum(strand => strand.ribbon.thread_count()) }
 
+// A picture reaches this far beyond each world's center.
+const world_margin = 0.1
+
+// A world keeps the room round it as it grows, and its growth is how much longer its radius is.
+pub fn bounds_of_worlds(ember_growth: F64 = 0.0, pearl_growth: F64 = 0.0) -> Bounds {
+  Bounds {
+    left: World.ember.x - world_margin - ember_growth,
+    right: World.pearl.x + world_margin + pearl_growth,
+    top: world_margin + ember_growth,
+  }
+}
+
 // What a picture has to take in: both worlds and every thread.
 pub fn Lace.bounds(self) -> Bounds {
   if @strands.is_empty() { return Bounds { left: -1.3, right: 1.7, top: 1.5 } }
-  var bounds = Bounds { left: -0.1, right: 1.1, top: 0.1 }
+  var bounds = bounds_of_worlds()
   for strand in @strands { bounds = bounds.join(strand.bounds) }
   bounds
 }

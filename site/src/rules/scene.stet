@@ -1,5 +1,5 @@
 // What the print shows: the worlds at their chosen size, and the lace that there's room for.
-import ./lace { Lace }
+import ./lace { Lace, bounds_of_worlds }
 import ./orbit { misses_own }
 import ./ribbon { Ribbon, all_miss }
 import ./shape { Bounds }
@@ -46,8 +46,7 @@ pub fn Scene.growth(self, world: World) -> F64 {
   @worlds().radius(world) - Worlds.at(@lace.notch).radius(world)
 }
 
-// What a picture has to take in. A world keeps the room round it as it grows.
+// What a picture has to take in.
 pub fn Scene.bounds(self) -> Bounds {
-  (ember, pearl) = (@growth(:ember), @growth(:pearl))
-  @lace.bounds().join(Bounds { left: -0.1 - ember, right: 1.1 + pearl, top: 0.1 + ember })
+  @lace.bounds().join(bounds_of_worlds(@growth(:ember), @growth(:pearl)))
 }
