@@ -32,9 +32,8 @@ pub fn open_page(
 
 pub const phone = (390, 800)
 
-pub fn saved_design(tab: BrowserTab) -> Design {
-  json.decode<Design>(tab.stored(:local, "design") else "")
-}
+pub fn saved_text(tab: BrowserTab) -> Text { tab.stored(:local, "design") else "" }
+pub fn saved_design(tab: BrowserTab) -> Design { json.decode<Design>(saved_text(tab)) }
 
 // The page takes this for another tab's work.
 pub fn store_design(tab: BrowserTab, design: Design, is_heard: Bool = true) {

@@ -1,7 +1,7 @@
 import test_tabs { BrowserTab, css, open_tab, wait }
 import ../testing/controls { dial, dial_notch, scroll_to }
 import ../testing/designs { design_of }
-import ../testing/visit { open_page, phone }
+import ../testing/visit { open_page, phone, saved_text }
 
 with test_tabs
 
@@ -101,11 +101,11 @@ test "a dial that's turning never saves over the title and the layers" {
   tab = open_page(design_of([:ring]))
   other = open_tab("/")
   other.type("Title of the print", "For Ada")
-  saved = tab.stored(:local, "design")
+  before = saved_text(tab)
   tab.click("Turn by itself")
   wait(300ms)
   tab.click("Stop turning")
-  expect tab.stored(:local, "design") == saved
+  expect saved_text(tab) == before
 
   // The dial's setting is still shared, and still kept.
   turned_to = dial_notch(tab)

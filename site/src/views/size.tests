@@ -7,7 +7,7 @@ import ../testing/rows {
   blue, figures, gold, height_of, part, pink, remove_button, size_remark, size_slider, summary,
   violet,
 }
-import ../testing/visit { open_page, saved_design, store_design }
+import ../testing/visit { open_page, saved_design, saved_text, store_design }
 
 with test_tabs
 
@@ -95,12 +95,12 @@ test "a layer that's slid at other masses is as she left it when she comes back"
 
   tab.type(size_slider(blue), "30")
   wait(100ms)
-  left = (figures(tab, blue), tab.stored(:local, "design"))
+  left = (figures(tab, blue), saved_text(tab))
   expect height_of(tab, blue).is_near(2.0, 0.021)
   turn_to(tab, "Earth & Moon")
   expect height_of(tab, blue) > 2.0 and tab.value(size_slider(blue)) == "0"
   turn_to(tab, "Twins")
-  expect (figures(tab, blue), tab.stored(:local, "design")) == left
+  expect (figures(tab, blue), saved_text(tab)) == left
   expect tab.value(size_slider(blue)) == "30"
 }
 

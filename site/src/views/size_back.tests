@@ -4,7 +4,7 @@ import ../rules/starter { starter_design }
 import ../testing/controls { arcs, card, download_file, path_count, press, turn_to }
 import ../testing/designs { design_of }
 import ../testing/rows { blue, figures, gold, height_of, picked, size_slider, summary }
-import ../testing/visit { open_page }
+import ../testing/visit { open_page, saved_text }
 
 with test_tabs
 
@@ -105,7 +105,7 @@ test "two slides are saved as they always were, and can be undone in turn from t
   expect summary(tab, blue) == "Ring, 0.85 tall, Reset"
   press(tab, size_slider(blue), "right", times: 3)
   expect height_of(tab, blue) == 0.97
-  expect tab.stored(:local, "design") == slid_twice
+  expect saved_text(tab) == slid_twice
 
   tab.store(:local, "design", slid_twice, is_heard: false)
   tab.reload()

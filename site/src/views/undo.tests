@@ -7,7 +7,7 @@ import ../rules/samples { Sample }
 import ../testing/controls { card, flower_card, open_shelf, path_count, search_between }
 import ../testing/designs { design_of, slid_to_left_end }
 import ../testing/rows { layer_names }
-import ../testing/visit { open_page, saved_design, store_design }
+import ../testing/visit { open_page, saved_design, saved_text, store_design }
 
 with test_tabs
 
@@ -44,13 +44,13 @@ test "a layer that its card takes out can be put back as it was" {
   tab.type("Threads of 4 petals", "2")
   tab.click("Color of 4 petals")
   tab.click("Mint")
-  styled = tab.stored(:local, "design")
+  styled = saved_text(tab)
   search_between(tab, 35, 45)
 
   // A second press, as in a double click, layers the path afresh.
   presses = each(1, 2)
   for _ in 0..presses { tab.click(flower_card) }
-  expect tab.stored(:local, "design") != styled
+  expect saved_text(tab) != styled
   tab.click("Undo")
   wait(100ms)
   expect tab.texts(css(".layer .count")) == ["2 threads"]
